@@ -1,0 +1,87 @@
+// Draws the bathhouse: its furnaces, its rooms, and the channels between them.
+import extra/tui { Frame, Style }
+import ./game { Game }
+import ./hypocaust { Die, Furnace, Room, Shutter, column_of, row_of, rooms }
+import ./paint { bold, faint, fire }
+
+const furnace_width = 7
+const room_width = 21
+const room_height = 6
+const gap = 2
+
+// Rows of a room, from its top.
+const tiles_row = 2
+const now_row = 3
+
+// The dice beneath a room have this many columns, which begin this far from its left.
+const dice_width = 12
+const dice_indent = 6
+
+fn left_of(room: Room) -> Int { furnace_width + gap + column_of(room) * (room_width + gap) }
+fn top_of(room: Room) -> Int { 1 + row_of(room) * (room_height + 1) }
+
+pub fn draw(edit page: Frame, day: Game) {
+  for furnace in Furnace.all { draw_furnace(edit page, furnace) }
+  for room in rooms {
+    draw_room(edit page, room)
+    draw_dice(edit page, room, now_row, "now", day.floor)
+    draw_shutter(edit page, room, day.shutters[room - 1], fire)
+  }
+}
+
+fn draw_furnace(edit page: Frame, furnace: Furnace) {
+  top = top_of(furnace.feeds)
+  page.put(0, top + 1, "Furnace", faint)
+  paint.box(edit page, 0, top + 2, furnace_width, 4, faint)
+  page.put(2, top + 2, " {furnace.letter} ", bold)
+  page.put(furnace_width, top + now_row, "═▶", fire)
+}
+
+fn draw_room(edit page: Frame, room: Room) {
+  (left, top) = (left_of(room), top_of(room))
+  paint.box(edit page, left, top, room_width, room_height, faint)
+  page.put(left + 2, top, " Room {room} ", bold)
+  page.put(left, top + tiles_row, "├{"┬".repeat(room_width - 2)}┤", faint)
+}
+
+// Draws those of `dice` that are beneath this room, and their sum.
+fn draw_dice(edit page: Frame, room: Room, row: Int, label: Str, dice: [Die]) {
+  (left, top) = (left_of(room), top_of(room))
+  page.put(left + 1, top + row, label, faint)
+
+  beneath = dice.filter(die => die.place == :under(room))
+  for index, die in beneath {
+    (column, face) = die_slot(index, beneath.size, die.pips)
+    page.put(left + column, top + row, face, paint.ember(die.pips))
+  }
+
+  page.put(left + room_width - 3, top + row, "{hypocaust.heat(dice, room)}".pad_start(2), bold)
+}
+
+// A die's column in its room, and its face. Dice are drawn smaller in a crowd. Two furnaces and
+// five rounds of life make ten at most.
+fn die_slot(index: Size, count: Size, pips: Int) -> (Int, Text) {
+  if count * 4 <= dice_width { return (dice_indent + index * 4, " {pips} ") }
+  (dice_indent + if count * 2 <= dice_width { index * 2 } else { index }, "{pips}")
+}
+
+// Each way out of a room is an arrow if it's open, and a bar if it isn't.
+fn draw_shutter(edit page: Frame, room: Room, shutter: Shutter, open: Style) {
+  (left, top) = (left_of(room), top_of(room))
+  (east_column, east_row) = (left + room_width, top + now_row)
+  if shutter == :east {
+    page.put(east_column, east_row, if column_of(room) == 2 { "═▶≈" } else { "═▶" }, open)
+  } else {
+    page.put(east_column, east_row, "╡", faint)
+  }
+
+  is_north = row_of(room) == 0
+  (column, row) = if is_north { (left + 6, top + room_height) } else { (left + 12, top - 1) }
+  if shutter == :across {
+    page.put(column, row, if is_north { "║▼║" } else { "║▲║" }, open)
+  } else {
+    page.put(column + 1, row, if is_north { "╨" } else { "╥" }, faint)
+  }
+
+  if shutter == :shut { page.put(left + room_width - 8, top, " shut ", open) }
+}

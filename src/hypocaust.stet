@@ -1,0 +1,62 @@
+// The channels under the floors, and the dice that creep along them.
+//
+//     furnace A → 1 → 3 → 5 → chimney
+//                 ↕   ↕   ↕
+//     furnace B → 2 → 4 → 6 → chimney
+
+pub type Pips = Int where 1 <= it <= 6
+pub type Room = Int where 1 <= it <= 6
+
+pub const rooms: [Room; 6] = [1, 2, 3, 4, 5, 6]
+
+// Columns count from the furnaces in the west, and rows from the north.
+pub fn column_of(room: Room) -> Size { (room - 1) / 2 }
+pub fn row_of(room: Room) -> Size { (room - 1) % 2 }
+
+pub table Furnace | letter: Str | feeds: Room {
+  a               | "A"         | 1
+  b               | "B"         | 2
+}
+
+// Where a room's shutter sends the dice that are beneath it.
+pub type Shutter = east | across | shut
+
+// Room 1's comes first.
+pub type Shutters = [Shutter; 6]
+
+pub type Place = furnace(Furnace) | under(Room)
+pub data Die { pips: Pips, place: Place }
+
+pub fn heat(dice: [Die], room: Room) -> Int {
+  claim result == dice.sum(die => if die.place == :under(room) { Int(die.pips) } else { 0 })
+
+  var total = 0
+  for die in dice {
+    if die.place == :under(room) { total += die.pips }
+  }
+
+  total
+}
+
+// The room that the air reaches next, or none if it goes up the chimney.
+pub fn downstream(place: Place, shutters: Shutters) -> Room? {
+  match place {
+    :furnace(furnace) => furnace.feeds
+    :under(room) => match shutters[room - 1] {
+      :east => Room.of(room + 2)
+      :across => if row_of(room) == 0 { room + 1 } else { room - 1 }
+      :shut => room
+    }
+  }
+}
+
+// The die a round later, or none if it has gone out or up the chimney.
+pub fn Die.after_step(self, shutters: Shutters) -> Die? {
+  pips = try Pips.of(@pips - 1)
+  Die { pips, place: :under(try downstream(@place, shutters)) }
+}
+
+// Every die takes its step at the same time, so none can be carried on by a second shutter.
+pub fn creep(dice: [Die], shutters: Shutters) -> List<Die> {
+  dice.filter_map(die => die.after_step(shutters))
+}

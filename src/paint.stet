@@ -1,0 +1,36 @@
+// The colors and shapes that the screens share.
+import extra/tui { Frame, Style }
+
+// Every screen is drawn on a page of this size.
+pub const page_columns = 80
+pub const page_rows = 24
+
+pub const plain = Style {}
+pub const bold = Style { bold: true }
+pub const faint = Style { color: :numbered(244) }
+pub const fire = Style { color: :numbered(208), bold: true }
+
+// A die's face glows less as it cools.
+table ember_color(pips: Int) -> u8 {
+  1    => 250
+  2    => 187
+  3    => 222
+  4    => 214
+  5    => 208
+  else => 203
+}
+
+pub fn ember(pips: Int) -> Style { Style { color: :numbered(ember_color(pips)), reverse: true } }
+
+pub fn box(edit page: Frame, left: Int, top: Int, width: Size, height: Size, style: Style) {
+  require width >= 2 and height >= 2
+
+  edge = "─".repeat(width - 2)
+  page.put(left, top, "╭{edge}╮", style)
+  for row in top + 1..top + height - 1 {
+    page.put(left, row, "│", style)
+    page.put(left + width - 1, row, "│", style)
+  }
+
+  page.put(left, top + height - 1, "╰{edge}╯", style)
+}
