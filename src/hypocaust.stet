@@ -38,6 +38,25 @@ pub fn heat(dice: [Die], room: Room) -> Int {
   total
 }
 
+// The map at the top of this file, written out. 0 is the chimney.
+spec fn mapped_next(place: Place, shutters: Shutters) -> Int {
+  match place {
+    :furnace(:a) => 1
+    :furnace(:b) => 2
+    :under(room) => match shutters[room - 1] {
+      :east => [3, 4, 5, 6, 0, 0][room - 1]
+      :across => [2, 1, 4, 3, 6, 5][room - 1]
+      :shut => room
+    }
+  }
+}
+
+pub spec fn is_one_step(before: Die, after: Die, shutters: Shutters) -> Bool {
+  after.pips == before.pips - 1
+    and after.place is :under(room)
+    and room == mapped_next(before.place, shutters)
+}
+
 // The room that the air reaches next, or none if it goes up the chimney.
 pub fn downstream(place: Place, shutters: Shutters) -> Room? {
   match place {
@@ -52,11 +71,28 @@ pub fn downstream(place: Place, shutters: Shutters) -> Room? {
 
 // The die a round later, or none if it has gone out or up the chimney.
 pub fn Die.after_step(self, shutters: Shutters) -> Die? {
+  claim (result is none) == (@pips == 1 or mapped_next(@place, shutters) == 0)
+  claim if result is some(moved) { is_one_step(self, moved, shutters) }
+
   pips = try Pips.of(@pips - 1)
   Die { pips, place: :under(try downstream(@place, shutters)) }
 }
 
 // Every die takes its step at the same time, so none can be carried on by a second shutter.
 pub fn creep(dice: [Die], shutters: Shutters) -> List<Die> {
+  claim every after in result {
+    any before in dice { is_one_step(before, after, shutters) }
+  }
+
+  // No die is counted twice or lost: a room gets just what's steered to it, less a pip for each
+  // die.
+  claim every room in rooms {
+    result.sum(die => if die.place == :under(room) { Int(die.pips) } else { 0 })
+      == dice.sum(die => if mapped_next(die.place, shutters) == room { die.pips - 1 } else { 0 })
+  }
+
+  // No setting of the shutters makes heat out of nothing, or keeps it for ever.
+  claim result.sum(die => Int(die.pips)) <= dice.sum(die => Int(die.pips)) - dice.size
+
   dice.filter_map(die => die.after_step(shutters))
 }
