@@ -25,7 +25,7 @@ pub fn draw(edit page: Frame, day: Game) {
   for room in rooms {
     draw_room(edit page, room)
     draw_dice(edit page, room, now_row, "now", day.floor)
-    draw_shutter(edit page, room, day.shutters[room - 1], fire)
+    draw_shutter(edit page, room, day.shutters()[room - 1], fire)
   }
 }
 

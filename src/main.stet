@@ -30,7 +30,7 @@ fn run_on_screen(edit day: Game) -> ui.Ending {
 
 fn main() -> u8 {
   _ = cli.read<Options>("bathhouse") catch e { return cli.report(e) }
-  var day = Game.new()
+  var day = Game.new(1)
   ending = run_on_screen(edit day) catch e {
     return io.report(1, "bathhouse: can't use the terminal: {e}")
   }

@@ -13,7 +13,14 @@ pub fn show(edit day: Game) {
         "The baths need a terminal of {page_columns} by {page_rows}. Enlarge this one, or press q."
       )
     } else {
-      if ui.is_pressed(:enter) { day.end_hour() }
+      if not day.is_over() and ui.is_pressed(:enter) {
+        for slot in 0..4 {
+          day.assign(slot, :fetch_wood) catch _ { panic("fetching burns no wood") }
+        }
+
+        day.end_hour()
+      }
+
       ui.canvas((edit frame) => {
         frame.put_frame((columns - page_columns) / 2, (rows - page_rows) / 2, page_for(day))
       })

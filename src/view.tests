@@ -2,7 +2,7 @@
 
 // Returns the text on the screen after these keys are typed.
 fn screen_after(keys: Str, size: (Int, Int) = (80, 24)) -> Text {
-  var day = Game.new(), session = ui.Session.new(size)
+  var day = Game.new(1), session = ui.Session.new(size)
   session.send_keys(keys)
   frame = session.render((edit provider) => with ui.View = edit provider { show(edit day) })
   frame.text()

@@ -1,0 +1,42 @@
+fn game_with(roll: Roll) -> Game {
+  Game { ..Game.new(1), orders: Orders.new(roll, wood_at_dawn) }
+}
+
+fn fetch_with_the_rest(edit day: Game) {
+  for slot in 0..4 {
+    if day.orders.jobs[slot] is none { day.assign(slot, :fetch_wood) }
+  }
+}
+
+test "the forecast follows each order, and the hour ends as it said" {
+  var day = game_with([1, 2, 4, 6])
+  expect day.forecast().heats == [0, 0, 4, 2, 0, 0]
+  day.assign(3, :stoke(:a))
+  expect day.forecast().heats == [5, 0, 4, 2, 0, 0]
+  day.assign(0, :steer(:shut))
+  expect day.forecast().heats == [9, 0, 0, 2, 0, 0]
+  day.assign(1, :steer(:across))
+  expect day.forecast().heats == [11, 0, 0, 0, 0, 0]
+  day.take_back(1)
+  expect day.forecast().heats == [9, 0, 0, 2, 0, 0]
+
+  fetch_with_the_rest(edit day)
+  day.end_hour()
+  expect day.chart == [[9, 0, 0, 2, 0, 0]] and day.hour() == 2 and day.orders.wood == 9
+  expect day.shutters()[0] == :shut and day.orders.jobs == [none; 4]
+}
+
+test "a day's number fixes its dice" {
+  expect Game.new(7).rolls == Game.new(7).rolls and Game.new(7).rolls != Game.new(8).rolls
+}
+
+test "a day can be finished with no fires at all" (number: u64) {
+  var day = Game.new(number)
+  for hour in 0..12 {
+    expect not day.is_over() and day.orders.roll == day.rolls[hour]
+    fetch_with_the_rest(edit day)
+    day.end_hour()
+  }
+
+  expect day.is_over()
+}

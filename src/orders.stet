@@ -1,0 +1,100 @@
+// The dice that were rolled this hour, and the job that each has been given so far.
+import ./hypocaust { Die, Furnace, Pips, Shutter, Shutters }
+
+pub const hand_size = 4
+pub const logs_per_fire = 3
+
+// A position in the hand.
+pub type Slot = Int where 0 <= it < hand_size
+pub type Roll = [Pips; hand_size]
+
+// A die steers only the shutter of the room whose number it shows.
+pub type Job = stoke(Furnace) | steer(Shutter) | fetch_wood
+
+// `wood` is what was in the shed when the hour began. Wood that's fetched comes back at its end.
+pub type Orders {
+  pub readonly roll: Roll,
+  pub readonly wood: Size,
+  pub readonly jobs: [Job?; hand_size] = [none; hand_size],
+}
+  claim logs_burned(@jobs) <= @wood
+
+  // A furnace takes one die, and so does a shutter.
+  claim every i in 0..hand_size {
+    every j in 0..i {
+      not (@jobs[i] is some(:stoke(_)) and @jobs[i] == @jobs[j])
+        and not (@jobs[i] is some(:steer(_))
+          and @jobs[j] is some(:steer(_))
+          and @roll[i] == @roll[j])
+    }
+  }
+
+pub type NotEnoughWood {}
+
+pub fn Orders.new(roll: Roll, wood: Size) -> Orders { Orders { roll, wood } }
+
+pub fn logs_burned(jobs: [Job?; hand_size]) -> Int {
+  logs_per_fire * jobs.count(job => job is some(:stoke(_)))
+}
+
+// Gives a die a job in place of any that it had. A die that already has that furnace or shutter
+// goes back to the hand.
+pub fn Orders.assign(edit self, slot: Slot, job: Job) {
+  claim if succeeds { @jobs[slot] == job } else { @jobs == old @jobs }
+  claim if job is not :stoke(_) or logs_burned(old @jobs) + logs_per_fire <= @wood { succeeds }
+  claim @roll == old @roll and @wood == old @wood
+
+  var jobs = @jobs
+  for other in 0..hand_size {
+    if @is_in_the_way(other, @roll[slot], job) { jobs[other] = none }
+  }
+
+  jobs[slot] = job
+  if logs_burned(jobs) > @wood { fail NotEnoughWood {} }
+  @jobs = jobs
+}
+
+fn Orders.is_in_the_way(self, other: Slot, pips: Pips, job: Job) -> Bool {
+  match job {
+    :stoke(_) => @jobs[other] == job
+    :steer(_) => @jobs[other] is some(:steer(_)) and @roll[other] == pips
+    :fetch_wood => false
+  }
+}
+
+pub fn Orders.take_back(edit self, slot: Slot) { @jobs[slot] = none }
+
+pub fn Orders.is_complete(self) -> Bool { @jobs.all(job => job is not none) }
+
+// The shutters once the dice have turned them.
+pub fn Orders.steer(self, shutters: Shutters) -> Shutters {
+  var turned = shutters
+  for slot in 0..hand_size {
+    if @jobs[slot] is some(:steer(shutter)) { turned[@roll[slot] - 1] = shutter }
+  }
+
+  turned
+}
+
+pub fn Orders.furnace_dice(self) -> List<Die> {
+  var dice = List<Die>()
+  for slot in 0..hand_size {
+    if @jobs[slot] is some(:stoke(furnace)) {
+      dice.push(Die { pips: @roll[slot], place: :furnace(furnace) })
+    }
+  }
+
+  dice
+}
+
+// A die fetches a log for each of its pips.
+pub fn Orders.logs_fetched(self) -> Size {
+  var logs: Size = 0
+  for slot in 0..hand_size {
+    if @jobs[slot] is some(:fetch_wood) { logs += @roll[slot] }
+  }
+
+  logs
+}
+
+pub fn Orders.wood_left(self) -> Size { @wood - logs_burned(@jobs) + @logs_fetched() }
