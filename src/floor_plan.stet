@@ -12,6 +12,7 @@ const gap = 2
 // Rows of a room, from its top.
 const tiles_row = 2
 const now_row = 3
+const next_row = 4
 
 // The dice beneath a room have this many columns, which begin this far from its left.
 const dice_width = 12
@@ -21,20 +22,26 @@ fn left_of(room: Room) -> Int { furnace_width + gap + column_of(room) * (room_wi
 fn top_of(room: Room) -> Int { 1 + row_of(room) * (room_height + 1) }
 
 pub fn draw(edit page: Frame, day: Game) {
-  for furnace in Furnace.all { draw_furnace(edit page, furnace) }
+  forecast = day.forecast()
+  for furnace in Furnace.all { draw_furnace(edit page, furnace, day.dice_in_play()) }
   for room in rooms {
     draw_room(edit page, room)
     draw_dice(edit page, room, now_row, "now", day.floor)
+    draw_dice(edit page, room, next_row, "next", forecast.floor)
     draw_shutter(edit page, room, day.shutters()[room - 1], fire)
   }
 }
 
-fn draw_furnace(edit page: Frame, furnace: Furnace) {
+fn draw_furnace(edit page: Frame, furnace: Furnace, dice: [Die]) {
   top = top_of(furnace.feeds)
   page.put(0, top + 1, "Furnace", faint)
   paint.box(edit page, 0, top + 2, furnace_width, 4, faint)
   page.put(2, top + 2, " {furnace.letter} ", bold)
   page.put(furnace_width, top + now_row, "═▶", fire)
+  if dice.first_where(die => die.place == :furnace(furnace)) is some(die) {
+    page.put(2, top + now_row, " {die.pips} ", paint.ember(die.pips))
+    page.put(1, top + next_row, "▲▲▲▲▲", fire)
+  }
 }
 
 fn draw_room(edit page: Frame, room: Room) {

@@ -6,19 +6,23 @@ import io
 import screen_io { ScreenIo }
 import terminal
 import extra/term_ui as ui
-import ./game { Game }
+import ./app { App }
 import ./view
 
 // A dice game about heating a Roman bath.
-data Options is cli.Cli {}
+data Options {
+  day: u64?,  // play day number N, which always has the same dice
+}
+
+Options is cli.Cli { day as "--day N" }
 
 // How long the program has to finish after a signal such as SIGTERM.
 const time_to_stop = 5s
 
 // Takes over the terminal, runs the view until it ends, and then puts the terminal back.
-fn run_on_screen(edit day: Game) -> ui.Ending {
+fn run_on_screen(edit state: App) -> ui.Ending {
   (ending, received) = terminal.full_screen(time_to_stop, screen => with ScreenIo = screen.io() {
-    ui.run(edit day, (edit draft, edit provider) => with ui.View = edit provider {
+    ui.run(edit state, (edit draft, edit provider) => with ui.View = edit provider {
       view.show(edit draft)
     })
   })
@@ -29,9 +33,9 @@ fn run_on_screen(edit day: Game) -> ui.Ending {
 }
 
 fn main() -> u8 {
-  _ = cli.read<Options>("bathhouse") catch e { return cli.report(e) }
-  var day = Game.new(1)
-  ending = run_on_screen(edit day) catch e {
+  options = cli.read<Options>("bathhouse") catch e { return cli.report(e) }
+  var state = App.new(options.day else app.any_day())
+  ending = run_on_screen(edit state) catch e {
     return io.report(1, "bathhouse: can't use the terminal: {e}")
   }
 

@@ -9,6 +9,8 @@ pub const plain = Style {}
 pub const bold = Style { bold: true }
 pub const faint = Style { color: :numbered(244) }
 pub const fire = Style { color: :numbered(208), bold: true }
+pub const planned = Style { color: :numbered(71), bold: true }
+pub const warning = Style { color: :numbered(203), bold: true }
 
 // A die's face glows less as it cools.
 table ember_color(pips: Int) -> u8 {
@@ -33,4 +35,17 @@ pub fn box(edit page: Frame, left: Int, top: Int, width: Size, height: Size, sty
   }
 
   page.put(left, top + height - 1, "╰{edge}╯", style)
+}
+
+pub fn centered(edit page: Frame, left: Int, row: Int, width: Int, text: Str, style: Style) {
+  page.put(left + (width - text.char_count()) / 2, row, text, style)
+}
+
+// Writes a row of labels, each followed by its value or its key.
+pub fn labeled(edit page: Frame, left: Int, row: Int, items: [(Text, Text)]) {
+  page.put(left, row, "", plain)
+  for (label, value) in items {
+    page.append("{label} ", faint)
+    page.append("{value}   ", bold)
+  }
 }

@@ -1,28 +1,33 @@
 // What the screen shows, and what each key does.
 import extra/term_ui as ui
 import extra/tui { Frame }
+import ./app { App }
 import ./floor_plan
-import ./game { Game }
+import ./game { hours_in_day }
+import ./hand
+import ./orders { Job }
 import ./paint { page_columns, page_rows }
 
+const job_keys: [(Char, Job); 6] = [
+  ('a', :stoke(:a)),
+  ('b', :stoke(:b)),
+  ('w', :fetch_wood),
+  ('e', :steer(:east)),
+  ('c', :steer(:across)),
+  ('s', :steer(:shut)),
+]
+
 // This runs again after every key or timer, so change the state only inside a handler.
-pub fn show(edit day: Game) {
+pub fn show(edit state: App) {
   ui.with_size((columns, rows) => {
     if columns < page_columns or rows < page_rows {
       ui.text(
         "The baths need a terminal of {page_columns} by {page_rows}. Enlarge this one, or press q."
       )
     } else {
-      if not day.is_over() and ui.is_pressed(:enter) {
-        for slot in 0..4 {
-          day.assign(slot, :fetch_wood) catch _ { panic("fetching burns no wood") }
-        }
-
-        day.end_hour()
-      }
-
+      if not state.day.is_over() { handle_play_keys(edit state) }
       ui.canvas((edit frame) => {
-        frame.put_frame((columns - page_columns) / 2, (rows - page_rows) / 2, page_for(day))
+        frame.put_frame((columns - page_columns) / 2, (rows - page_rows) / 2, page_for(state))
       })
     }
 
@@ -30,9 +35,49 @@ pub fn show(edit day: Game) {
   })
 }
 
-fn page_for(day: Game) -> Frame {
+fn handle_play_keys(edit state: App) {
+  if ui.is_pressed(:left) { state.move_selection(-1) }
+  if ui.is_pressed(:right) { state.move_selection(1) }
+  for (key, job) in job_keys {
+    if ui.is_pressed(:char(key)) { state.assign(job) }
+  }
+
+  if ui.is_pressed(:char('u')) or ui.is_pressed(:backspace) { state.take_back() }
+  if ui.is_pressed(:enter) { state.end_hour() }
+}
+
+fn page_for(state: App) -> Frame {
   var page = Frame.new((page_columns, page_rows))
-  page.put(0, 0, "DICE UNDER THE BATHHOUSE", paint.fire)
-  floor_plan.draw(edit page, day)
+  draw_header(edit page, state)
+  floor_plan.draw(edit page, state.day)
+  hand.draw(edit page, state.day.orders, state.selected)
+  draw_footer(edit page, state)
   page
+}
+
+fn draw_header(edit page: Frame, state: App) {
+  day = state.day
+  page.put(0, 0, "DICE UNDER THE BATHHOUSE", paint.fire)
+  paint.labeled(edit page, 28, 0, [
+    ("Hour", "{day.hour()} of {hours_in_day}"),
+    ("Wood", "{day.orders.wood} → {day.orders.wood_left()}"),
+  ])
+}
+
+fn draw_footer(edit page: Frame, state: App) {
+  pips = state.day.orders.roll[state.selected]
+  page.put(0, page_rows - 3, state.notice, paint.warning)
+  paint.labeled(edit page, 0, page_rows - 2, [
+    ("This {pips}: furnace", "a b"),
+    ("wood", "w"),
+    ("room {pips} east", "e"),
+    ("across", "c"),
+    ("shut", "s"),
+    ("undo", "u"),
+  ])
+  paint.labeled(edit page, 0, page_rows - 1, [
+    ("choose a die", "← →"),
+    ("end the hour", "Enter"),
+    ("quit", "q"),
+  ])
 }

@@ -1,18 +1,44 @@
-// A Session runs the view with no terminal.
+// A Session runs the view with no terminal. Day 1 begins with the dice 3, 4, 4 and 5.
 
-// Returns the text on the screen after these keys are typed.
-fn screen_after(keys: Str, size: (Int, Int) = (80, 24)) -> Text {
-  var day = Game.new(1), session = ui.Session.new(size)
+const left = "\x1b[D"
+const right = "\x1b[C"
+
+fn render(edit session: ui.Session, edit state: App) -> Text {
+  session.render((edit provider) => with ui.View = edit provider { show(edit state) }).text()
+}
+
+// Returns the state and the screen after these keys are typed on day 1.
+fn play(keys: Str, size: (Int, Int) = (80, 24)) -> (App, Text) {
+  var state = App.new(1), session = ui.Session.new(size)
   session.send_keys(keys)
-  frame = session.render((edit provider) => with ui.View = edit provider { show(edit day) })
-  frame.text()
+  screen = render(edit session, edit state)
+  (state, screen)
 }
 
-test "Enter moves the embers a room to the east" {
-  expect screen_after("").contains("═▶│now   5           5│═▶│now               0│")
-  expect screen_after("\r").contains("═▶│now               0│═▶│now   4           4│")
+fn screen_after(keys: Str) -> Text { play(keys).1 }
+fn jobs_after(keys: Str) -> [Job?; 4] { play(keys).0.day.orders.jobs }
+
+test "each key gives the selected die its job, and moves on to an idle one" {
+  expect jobs_after("cwab") == [:steer(:across), :fetch_wood, :stoke(:a), :stoke(:b)]
+  expect jobs_after("{left}as") == [:steer(:shut), none, none, :stoke(:a)]
+  expect jobs_after("w{right}w{left}{each("u", "\x7f")}") == [:fetch_wood, none, none, none]
 }
 
-test "a small terminal is asked to grow" {
-  expect screen_after("", each((79, 24), (80, 23))).contains("80 by 24")
+test "Enter waits until every die has a job" {
+  (state, screen) = play("www\r")
+  expect state.day.hour() == 1 and screen.contains("Every die needs a job")
+  expect screen_after("wwww\r").contains("Hour 2 of 12")
+}
+
+test "a die isn't wasted on a shutter that's already set" {
+  expect jobs_after("e") == [none; 4] and screen_after("e").contains("already set")
+}
+
+test "a fire with no wood is refused, with the reason" {
+  expect screen_after("csab\ra").contains("A fire needs 3 logs")
+}
+
+test "a small terminal is asked to grow, and no die is placed unseen" {
+  (state, screen) = play("w", each((79, 24), (80, 23)))
+  expect screen.contains("80 by 24") and state.day.orders.jobs == [none; 4]
 }

@@ -28,9 +28,9 @@ fn main() {
   :started(child) = exec.start(program, options) else panic("it didn't start")
   terminal = Exec.stream(child, :input) else panic("it has no terminal")
   var screen = tui.Pane.new(80, 24, 0)
-  wait_for(terminal, edit screen, "now   5")
-  terminal.add("\r".bytes)
-  wait_for(terminal, edit screen, "now   4")
+  wait_for(terminal, edit screen, "Hour 1 of")
+  terminal.add("wwww\r".bytes)
+  wait_for(terminal, edit screen, "Hour 2 of")
   terminal.add("q".bytes)
 
   // Read to the end, since it can't end while the terminal's buffer is full.

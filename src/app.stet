@@ -1,0 +1,63 @@
+// The state of the interface, and what the player can do to it.
+import ./game { Game }
+import ./orders { Job, Slot, hand_size, logs_per_fire }
+
+pub data App {
+  day_number: u64,
+  day: Game,
+  selected: Slot = 0,
+  // Why the last key was refused.
+  notice: Text = "",
+}
+
+// A day whose number is short enough to pass on to a friend.
+pub fn any_day() -> u64 { u64(1 + Random.below(99_999)) }
+
+pub fn App.new(day_number: u64) -> App { App { day_number, day: Game.new(day_number) } }
+
+// The selection wraps around at the ends of the hand.
+pub fn App.move_selection(edit self, step: Int) {
+  @notice.clear()
+  @selected = (@selected + step).floor_mod(hand_size)
+}
+
+pub fn App.assign(edit self, job: Job) {
+  @notice.clear()
+  room = @day.orders.roll[@selected]
+  if job is :steer(shutter) and @day.shutters()[room - 1] == shutter {
+    return @notice.add("Room {room}'s shutter is already set that way.")
+  }
+
+  @day.assign(@selected, job) catch _ {
+    return @notice.add("A fire needs {logs_per_fire} logs. What you fetch comes back next hour.")
+  }
+
+  @select_idle_die()
+}
+
+// Moves on to the next die that has no job, if there is one.
+fn App.select_idle_die(edit self) {
+  for step in 0..hand_size {
+    slot = (@selected + step) % hand_size
+    if @day.orders.jobs[slot] is none {
+      @selected = slot
+      return
+    }
+  }
+}
+
+pub fn App.take_back(edit self) {
+  @notice.clear()
+  @day.take_back(@selected)
+}
+
+pub fn App.end_hour(edit self) {
+  @notice.clear()
+  if not @day.orders.is_complete() {
+    @select_idle_die()
+    return @notice.add("Every die needs a job first. Fetching wood is always allowed.")
+  }
+
+  @day.end_hour()
+  @selected = 0
+}
