@@ -1,7 +1,7 @@
 // One day at the baths. A round of the game is one of the day's hours.
 import arrays
 import random
-import ./hypocaust { Die, Room, Shutters }
+import ./hypocaust { Die, Heats, Shutters }
 import ./orders { Job, Orders, Roll, Slot }
 
 pub const hours_in_day = 12
@@ -9,9 +9,6 @@ const wood_at_dawn = 6
 
 // What's left of the night's fires.
 const embers = [Die { pips: 5, place: :under(1) }, Die { pips: 3, place: :under(2) }]
-
-// The heat of each room, with room 1's first.
-pub type Heats = [Int; 6]
 
 pub type Game {
   // The whole day is rolled at dawn, so a day's number gives the same dice however it's played.

@@ -24,6 +24,9 @@ pub type Shutter = east | across | shut
 // Room 1's comes first.
 pub type Shutters = [Shutter; 6]
 
+// The heat of each room, with room 1's first.
+pub type Heats = [Int; 6]
+
 pub type Place = furnace(Furnace) | under(Room)
 pub data Die { pips: Pips, place: Place }
 
