@@ -53,6 +53,7 @@ pub fn App.take_back(edit self) {
 
 pub fn App.end_hour(edit self) {
   @notice.clear()
+  if @day.is_over() { return }
   if not @day.orders.is_complete() {
     @select_idle_die()
     return @notice.add("Every die needs a job first. Fetching wood is always allowed.")

@@ -1,6 +1,6 @@
 // Draws the bathhouse: its furnaces, its rooms, and the channels between them.
 import extra/tui { Frame, Style }
-import ./game { Game }
+import ./game { Forecast, Game }
 import ./hypocaust { Die, Furnace, Room, Shutter, column_of, row_of, rooms }
 import ./paint { bold, faint, fire }
 
@@ -8,8 +8,10 @@ const furnace_width = 7
 const room_width = 21
 const room_height = 6
 const gap = 2
+const seat_width = 10
 
 // Rows of a room, from its top.
+const seats_row = 1
 const tiles_row = 2
 const now_row = 3
 const next_row = 4
@@ -25,11 +27,14 @@ pub fn draw(edit page: Frame, day: Game) {
   forecast = day.forecast()
   for furnace in Furnace.all { draw_furnace(edit page, furnace, day.dice_in_play()) }
   for room in rooms {
-    draw_room(edit page, room)
+    draw_room(edit page, room, forecast.heats[room - 1])
+    draw_bathers(edit page, room, day, forecast)
     draw_dice(edit page, room, now_row, "now", day.floor)
     draw_dice(edit page, room, next_row, "next", forecast.floor)
-    draw_shutter(edit page, room, day.shutters()[room - 1], fire)
+    draw_shutter(edit page, room, day.shutters()[room - 1])
   }
+
+  page.put(left_of(6) + room_width - 5, top_of(6) - 1, "◀ way in", faint)
 }
 
 fn draw_furnace(edit page: Frame, furnace: Furnace, dice: [Die]) {
@@ -44,11 +49,33 @@ fn draw_furnace(edit page: Frame, furnace: Furnace, dice: [Die]) {
   }
 }
 
-fn draw_room(edit page: Frame, room: Room) {
+// The floor shows the heat that this hour's bathers will feel.
+fn draw_room(edit page: Frame, room: Room, heat: Int) {
   (left, top) = (left_of(room), top_of(room))
   paint.box(edit page, left, top, room_width, room_height, faint)
   page.put(left + 2, top, " Room {room} ", bold)
   page.put(left, top + tiles_row, "├{"┬".repeat(room_width - 2)}┤", faint)
+  if heat > 0 {
+    style = paint.heat_style(heat)
+    page.put(left + 1, top + tiles_row, "≈".repeat(room_width - 2), style)
+    paint.centered(edit page, left, top + tiles_row, room_width, " {paint.heat_word(heat)} ", style)
+  }
+}
+
+// Bathers are drawn where they'll spend this hour.
+fn draw_bathers(edit page: Frame, room: Room, day: Game, forecast: Forecast) {
+  var column = left_of(room) + 1
+  for index, bather in day.bathers {
+    if forecast.seats[index] != room { continue }
+    face = if bather.liking.tip_for(forecast.heats[room - 1]) > 0 { "☺" } else { "☹" }
+    page.put(
+      column,
+      top_of(room) + seats_row,
+      "{face} {bather.name}",
+      paint.liking_style(bather.liking),
+    )
+    column += seat_width
+  }
 }
 
 // Draws those of `dice` that are beneath this room, and their sum.
@@ -73,11 +100,11 @@ fn die_slot(index: Size, count: Size, pips: Int) -> (Int, Text) {
 }
 
 // Each way out of a room is an arrow if it's open, and a bar if it isn't.
-fn draw_shutter(edit page: Frame, room: Room, shutter: Shutter, open: Style) {
+fn draw_shutter(edit page: Frame, room: Room, shutter: Shutter) {
   (left, top) = (left_of(room), top_of(room))
   (east_column, east_row) = (left + room_width, top + now_row)
   if shutter == :east {
-    page.put(east_column, east_row, if column_of(room) == 2 { "═▶≈" } else { "═▶" }, open)
+    page.put(east_column, east_row, if column_of(room) == 2 { "═▶≈" } else { "═▶" }, fire)
   } else {
     page.put(east_column, east_row, "╡", faint)
   }
@@ -85,10 +112,10 @@ fn draw_shutter(edit page: Frame, room: Room, shutter: Shutter, open: Style) {
   is_north = row_of(room) == 0
   (column, row) = if is_north { (left + 6, top + room_height) } else { (left + 12, top - 1) }
   if shutter == :across {
-    page.put(column, row, if is_north { "║▼║" } else { "║▲║" }, open)
+    page.put(column, row, if is_north { "║▼║" } else { "║▲║" }, fire)
   } else {
     page.put(column + 1, row, if is_north { "╨" } else { "╥" }, faint)
   }
 
-  if shutter == :shut { page.put(left + room_width - 8, top, " shut ", open) }
+  if shutter == :shut { page.put(left + room_width - 8, top, " shut ", fire) }
 }

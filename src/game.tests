@@ -40,3 +40,25 @@ test "a day can be finished with no fires at all" (number: u64) {
 
   expect day.is_over()
 }
+
+test "a bather soaks for three hours, and tips by the hour" {
+  var day = Game {
+    ..Game.new(1),
+    bathers: [Bather { name: "Cato", liking: :cool, arrival_hour: 1 }],
+  }
+
+  for _ in 0..5 {
+    fetch_with_the_rest(edit day)
+    day.end_hour()
+  }
+
+  expect day.bathers[0].soaks
+    == [Soak { room: 4, heat: 2 }, Soak { room: 6, heat: 1 }, Soak { room: 6, heat: 0 }]
+  expect day.tips() == 3
+}
+
+test "every day has four bathers of each liking, and no two share a name" (number: u64) {
+  guests = Game.new(number).bathers
+  expect Liking.all.all(liking => guests.count(guest => guest.liking == liking) == 4)
+  expect Set.of(guests.map(guest => guest.name)).size == 12 and guests[0].liking != :hot
+}

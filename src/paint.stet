@@ -1,5 +1,6 @@
 // The colors and shapes that the screens share.
 import extra/tui { Frame, Style }
+import ./bathers { Liking }
 
 // Every screen is drawn on a page of this size.
 pub const page_columns = 80
@@ -9,6 +10,7 @@ pub const plain = Style {}
 pub const bold = Style { bold: true }
 pub const faint = Style { color: :numbered(244) }
 pub const fire = Style { color: :numbered(208), bold: true }
+pub const gold = Style { color: :numbered(178), bold: true }
 pub const planned = Style { color: :numbered(71), bold: true }
 pub const warning = Style { color: :numbered(203), bold: true }
 
@@ -23,6 +25,23 @@ table ember_color(pips: Int) -> u8 {
 }
 
 pub fn ember(pips: Int) -> Style { Style { color: :numbered(ember_color(pips)), reverse: true } }
+
+// The word and the color for a room's heat.
+table climate(heat: Int) -> (Str, u8) {
+  0     => ("cold", 244)
+  1..=3 => ("cool", 39)
+  4..=6 => ("warm", 214)
+  7..=9 => ("hot", 203)
+  else  => ("scalding", 170)
+}
+
+pub fn heat_word(heat: Int) -> Str { climate(heat).0 }
+pub fn heat_style(heat: Int) -> Style { Style { color: :numbered(climate(heat).1), bold: true } }
+pub fn liking_style(liking: Liking) -> Style { heat_style(liking.ideal) }
+
+pub fn range_text(liking: Liking) -> Text {
+  "{liking.name.pad_end(4)} {liking.ideal - 1}-{liking.ideal + 1}"
+}
 
 pub fn box(edit page: Frame, left: Int, top: Int, width: Size, height: Size, style: Style) {
   require width >= 2 and height >= 2

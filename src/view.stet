@@ -4,6 +4,7 @@ import extra/tui { Frame }
 import ./app { App }
 import ./floor_plan
 import ./game { hours_in_day }
+import ./guest_list
 import ./hand
 import ./orders { Job }
 import ./paint { page_columns, page_rows }
@@ -51,6 +52,7 @@ fn page_for(state: App) -> Frame {
   draw_header(edit page, state)
   floor_plan.draw(edit page, state.day)
   hand.draw(edit page, state.day.orders, state.selected)
+  guest_list.draw(edit page, state.day)
   draw_footer(edit page, state)
   page
 }
@@ -61,6 +63,7 @@ fn draw_header(edit page: Frame, state: App) {
   paint.labeled(edit page, 28, 0, [
     ("Hour", "{day.hour()} of {hours_in_day}"),
     ("Wood", "{day.orders.wood} → {day.orders.wood_left()}"),
+    ("Tips", "{day.tips()}"),
   ])
 }
 
