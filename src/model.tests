@@ -1,0 +1,122 @@
+// Plays whole days against a plain model of the rules in README.md. The model reads the game's dice
+// and guest list, and calls none of its rules.
+import ./game { Game }
+import ./hypocaust { Shutter }
+import ./orders { Job, Slot }
+
+type Guest { ideal: Int, arrival: Int, hours: Int = 0, room: Int = 0, tips: Int = 0 }
+
+type Model {
+  hour: Int = 1,
+  wood: Int = 6,
+  // These are by room number. Room 0 is outside.
+  pips: List<List<Int>> = [[], [5], [3], [], [], [], []],
+  shutters: [Shutter; 7] = [:east; 7],
+  guests: List<Guest>,
+}
+
+const neighbors: List<List<Int>> = [[5, 6], [2, 3], [1, 4], [1, 4, 5], [2, 3, 6], [3, 6], [4, 5]]
+
+fn Model.heats(self) -> List<Int> { @pips[1..].map(dice => dice.sum()) }
+
+fn Model.play_hour(edit self, roll: [Int], jobs: [Job?]) {
+  var next = List.filled(7, List<Int>()), fetched = 0
+  for slot, pips in roll {
+    match jobs[slot] {
+      some(:stoke(furnace)) => {
+        next[if furnace == :a { 1 } else { 2 }].push(pips - 1)
+        @wood -= 3
+      }
+      some(:steer(shutter)) => @shutters[pips] = shutter
+      some(:fetch_wood) => fetched += pips
+      none => {}
+    }
+  }
+
+  expect @wood >= 0
+  @wood += fetched
+  for room in 1..=6 {
+    to = match @shutters[room] {
+      :east => [0, 3, 4, 5, 6, 0, 0][room]
+      :across => [0, 2, 1, 4, 3, 6, 5][room]
+      :shut => room
+    }
+
+    next[to].extend(@pips[room].map(pips => max(pips - 1, 0)))
+  }
+
+  @pips = next
+  @seat_guests()
+  @hour += 1
+}
+
+fn Model.seat_guests(edit self) {
+  (hour, heats) = (@hour, @heats())
+  var seated = [0; 7]
+  for edit guest in @guests {
+    if guest.arrival > hour or guest.hours == 3 { continue }
+
+    // These are in order of the walk, and the first of the best wins.
+    near = neighbors[guest.room]
+    options = [guest.room] + near + near.flat_map(room => neighbors[room]).sorted()
+    var best = 0, least_miss = 1000
+    for room in options {
+      if room > 0 and seated[room] < 2 and (heats[room - 1] - guest.ideal).abs() < least_miss {
+        (best, least_miss) = (room, (heats[room - 1] - guest.ideal).abs())
+      }
+    }
+
+    seated[best] += 1
+    guest.room = best
+    guest.hours += 1
+    if least_miss <= 1 { guest.tips += (guest.ideal + 1) / 3 + 1 - least_miss }
+  }
+}
+
+// `none` takes the die back.
+type Move { slot: Slot, job: Job? }
+
+test "a day, and each forecast in it, agrees with the model" (number: u64, hours: [[Move; 6]; 12]) {
+  var day = Game.new(number)
+  var model = Model {
+    guests: day.bathers.map(bather => Guest {
+      ideal: match bather.liking {
+        :cool => 2
+        :warm => 5
+        :hot => 8
+      },
+      arrival: bather.arrival_hour,
+    }),
+  }
+
+  for moves in hours {
+    roll = day.orders.roll.map(pips => Int(pips))
+    for move in moves {
+      if move.job is some(job) {
+        day.assign(move.slot, job) catch _ {}
+      } else {
+        day.take_back(move.slot)
+      }
+
+      var ahead = copy model
+      ahead.play_hour(roll, day.orders.jobs)
+      forecast = day.forecast()
+      expect forecast.heats[..] == ahead.heats()
+      for at, guest in ahead.guests {
+        expect (forecast.seats[at] else 0)
+          == if guest.hours > model.guests[at].hours { guest.room } else { 0 }
+      }
+    }
+
+    for slot in 0..4 {
+      if day.orders.jobs[slot] is none { day.assign(slot, :fetch_wood) }
+    }
+
+    model.play_hour(roll, day.orders.jobs)
+    day.end_hour()
+    expect day.chart[day.chart.size - 1][..] == model.heats() and day.orders.wood == model.wood
+    expect day.tips() == model.guests.sum(guest => guest.tips)
+  }
+
+  expect day.is_over() and day.bathers.all(bather => bather.soaks.size == 3)
+}
