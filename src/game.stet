@@ -98,6 +98,17 @@ pub fn Game.forecast(self) -> Forecast {
   Forecast { floor, heats, seats: choose_rooms(@bathers, @hour(), heats) }
 }
 
+// What this hour will add to the tips.
+pub fn Game.forecast_tips(self) -> Int {
+  forecast = @forecast()
+  var tips = 0
+  for at, bather in @bathers {
+    if forecast.seats[at] is some(room) { tips += bather.liking.tip_for(forecast.heats[room - 1]) }
+  }
+
+  tips
+}
+
 // Whether the bather has spent one more hour, in `seat` and at its heat, or none if there's no
 // seat.
 spec fn has_soaked(before: Bather, after: Bather, seat: Room?, heats: Heats) -> Bool {

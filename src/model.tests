@@ -102,6 +102,7 @@ test "a day, and each forecast in it, agrees with the model" (number: u64, hours
       ahead.play_hour(roll, day.orders.jobs)
       forecast = day.forecast()
       expect forecast.heats[..] == ahead.heats()
+      expect day.tips() + day.forecast_tips() == ahead.guests.sum(guest => guest.tips)
       for at, guest in ahead.guests {
         expect (forecast.seats[at] else 0)
           == if guest.hours > model.guests[at].hours { guest.room } else { 0 }

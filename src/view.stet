@@ -2,6 +2,7 @@
 import extra/term_ui as ui
 import extra/tui { Frame }
 import ./app { App }
+import ./evening
 import ./floor_plan
 import ./game { hours_in_day }
 import ./guest_list
@@ -26,7 +27,12 @@ pub fn show(edit state: App) {
         "The baths need a terminal of {page_columns} by {page_rows}. Enlarge this one, or press q."
       )
     } else {
-      if not state.day.is_over() { handle_play_keys(edit state) }
+      if state.day.is_over() {
+        handle_evening_keys(edit state)
+      } else {
+        handle_play_keys(edit state)
+      }
+
       ui.canvas((edit frame) => {
         frame.put_frame((columns - page_columns) / 2, (rows - page_rows) / 2, page_for(state))
       })
@@ -47,24 +53,40 @@ fn handle_play_keys(edit state: App) {
   if ui.is_pressed(:enter) { state.end_hour() }
 }
 
+// Enter does nothing here, so pressing it once too often can't lose the chart.
+fn handle_evening_keys(edit state: App) {
+  if ui.is_pressed(:char('n')) { state = App.new(app.any_day()) }
+  if ui.is_pressed(:char('r')) { state = App.new(state.day_number) }
+}
+
 fn page_for(state: App) -> Frame {
   var page = Frame.new((page_columns, page_rows))
-  draw_header(edit page, state)
-  floor_plan.draw(edit page, state.day)
-  hand.draw(edit page, state.day.orders, state.selected)
-  guest_list.draw(edit page, state.day)
-  draw_footer(edit page, state)
+  page.put(0, 0, "DICE UNDER THE BATHHOUSE", paint.fire)
+  if state.day.is_over() { draw_evening(edit page, state) } else { draw_play(edit page, state) }
   page
 }
 
-fn draw_header(edit page: Frame, state: App) {
+fn draw_evening(edit page: Frame, state: App) {
+  paint.labeled(edit page, 27, 0, [("The baths close on day", "{state.day_number}")])
+  evening.draw(edit page, state.day)
+  paint.labeled(edit page, 0, page_rows - 1, [
+    ("a new day", "n"),
+    ("this day again", "r"),
+    ("quit", "q"),
+  ])
+}
+
+fn draw_play(edit page: Frame, state: App) {
   day = state.day
-  page.put(0, 0, "DICE UNDER THE BATHHOUSE", paint.fire)
-  paint.labeled(edit page, 28, 0, [
+  paint.labeled(edit page, 27, 0, [
     ("Hour", "{day.hour()} of {hours_in_day}"),
     ("Wood", "{day.orders.wood} → {day.orders.wood_left()}"),
-    ("Tips", "{day.tips()}"),
+    ("Tips", "{day.tips()} → {day.tips() + day.forecast_tips()}"),
   ])
+  floor_plan.draw(edit page, day)
+  hand.draw(edit page, day.orders, state.selected)
+  guest_list.draw(edit page, day)
+  draw_footer(edit page, state)
 }
 
 fn draw_footer(edit page: Frame, state: App) {

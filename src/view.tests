@@ -42,3 +42,28 @@ test "a small terminal is asked to grow, and no die is placed unseen" {
   (state, screen) = play("w", each((79, 24), (80, 23)))
   expect screen.contains("80 by 24") and state.day.orders.jobs == [none; 4]
 }
+
+// Keys that play out any day, and light both furnaces when there's the wood for it.
+fn whole_day() -> Text { "{left}a{left}{left}bwwww\r".repeat(12) }
+
+test "the day ends with every room's heat at every hour, and each bather's tips" {
+  (state, screen) = play(whole_day())
+  for room in 1..=6 {
+    heats = state.day.chart.map(hour => "{hour[room - 1]}".pad_start(2))
+    expect heats.size == 12 and screen.contains("Room {room} {heats.join(" ")}")
+  }
+
+  for bather in state.day.bathers {
+    line = screen.lines().first_where(line => line.contains(bather.name)) else ""
+    expect line.ends_with(" {bather.tips()}")
+  }
+
+  expect state.day.tips() > 10 and screen.contains("{state.day.tips()} coins in tips")
+}
+
+test "the chart stays until r replays the day or n begins another" {
+  expect screen_after("{whole_day()}wwww\r") == screen_after(whole_day())
+  expect screen_after("{whole_day()}r") == screen_after("")
+  next = play("{whole_day()}n").0
+  expect next.day_number != 1 and next.day.hour() == 1
+}
