@@ -2,9 +2,12 @@
 import ./game { Game }
 import ./orders { Job, Slot, hand_size, logs_per_fire }
 
+pub type Mode = playing | reading_rules | confirming_quit
+
 pub data App {
   day_number: u64,
   day: Game,
+  mode: Mode = :playing,
   selected: Slot = 0,
   // Why the last key was refused.
   notice: Text = "",
@@ -14,6 +17,8 @@ pub data App {
 pub fn any_day() -> u64 { u64(1 + Random.below(99_999)) }
 
 pub fn App.new(day_number: u64) -> App { App { day_number, day: Game.new(day_number) } }
+
+pub fn App.has_progress_to_lose(self) -> Bool { @day.hour() > 1 and not @day.is_over() }
 
 // The selection wraps around at the ends of the hand.
 pub fn App.move_selection(edit self, step: Int) {

@@ -19,10 +19,13 @@ Options is cli.Cli { day as "--day N" }
 // How long the program has to finish after a signal such as SIGTERM.
 const time_to_stop = 5s
 
+// The game is played by single keys, so the mouse is left to the terminal.
+const screen_options = ui.Options { uses_mouse: false, uses_alt: false }
+
 // Takes over the terminal, runs the view until it ends, and then puts the terminal back.
 fn run_on_screen(edit state: App) -> ui.Ending {
   (ending, received) = terminal.full_screen(time_to_stop, screen => with ScreenIo = screen.io() {
-    ui.run(edit state, (edit draft, edit provider) => with ui.View = edit provider {
+    ui.run(edit state, screen_options, (edit draft, edit provider) => with ui.View = edit provider {
       view.show(edit draft)
     })
   })
@@ -34,7 +37,7 @@ fn run_on_screen(edit state: App) -> ui.Ending {
 
 fn main() -> u8 {
   options = cli.read<Options>("bathhouse") catch e { return cli.report(e) }
-  var state = App.new(options.day else app.any_day())
+  var state = App { ..App.new(options.day else app.any_day()), mode: :reading_rules }
   ending = run_on_screen(edit state) catch e {
     return io.report(1, "bathhouse: can't use the terminal: {e}")
   }

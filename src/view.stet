@@ -9,6 +9,7 @@ import ./guest_list
 import ./hand
 import ./orders { Job }
 import ./paint { page_columns, page_rows }
+import ./rules_page
 
 const job_keys: [(Char, Job); 6] = [
   ('a', :stoke(:a)),
@@ -24,22 +25,49 @@ pub fn show(edit state: App) {
   ui.with_size((columns, rows) => {
     if columns < page_columns or rows < page_rows {
       ui.text(
-        "The baths need a terminal of {page_columns} by {page_rows}. Enlarge this one, or press q."
+        "The baths need a terminal of {page_columns} by {page_rows}. Enlarge this one, or press q to quit."
       )
+      if ui.is_pressed(:char('q')) { ui.quit() }
     } else {
+      handle_keys(edit state)
+      ui.canvas((edit frame) => {
+        frame.put_frame((columns - page_columns) / 2, (rows - page_rows) / 2, page_for(state))
+      })
+    }
+  })
+}
+
+fn handle_keys(edit state: App) {
+  match state.mode {
+    :reading_rules => if is_any_pressed([:enter, :escape, :char(' '), :char('?')]) {
+      state.mode = :playing
+    }
+    :confirming_quit => {
+      if ui.is_pressed(:char('y')) { ui.quit() }
+      if is_any_pressed([:escape, :char('n')]) { state.mode = :playing }
+    }
+    :playing => {
+      if ui.is_pressed(:char('?')) { state.mode = :reading_rules }
       if state.day.is_over() {
         handle_evening_keys(edit state)
       } else {
         handle_play_keys(edit state)
       }
-
-      ui.canvas((edit frame) => {
-        frame.put_frame((columns - page_columns) / 2, (rows - page_rows) / 2, page_for(state))
-      })
     }
+  }
 
-    if ui.is_pressed(:char('q')) { ui.quit() }
-  })
+  // q is next to two of the keys that place dice, so it doesn't throw a day away by itself.
+  if ui.is_pressed(:char('q')) {
+    if state.has_progress_to_lose() { state.mode = :confirming_quit } else { ui.quit() }
+  }
+}
+
+fn is_any_pressed(keys: [tui.Key]) -> Bool {
+  for key in keys {
+    if ui.is_pressed(key) { return true }
+  }
+
+  false
 }
 
 fn handle_play_keys(edit state: App) {
@@ -49,7 +77,7 @@ fn handle_play_keys(edit state: App) {
     if ui.is_pressed(:char(key)) { state.assign(job) }
   }
 
-  if ui.is_pressed(:char('u')) or ui.is_pressed(:backspace) { state.take_back() }
+  if is_any_pressed([:char('u'), :backspace]) { state.take_back() }
   if ui.is_pressed(:enter) { state.end_hour() }
 }
 
@@ -62,7 +90,15 @@ fn handle_evening_keys(edit state: App) {
 fn page_for(state: App) -> Frame {
   var page = Frame.new((page_columns, page_rows))
   page.put(0, 0, "DICE UNDER THE BATHHOUSE", paint.fire)
-  if state.day.is_over() { draw_evening(edit page, state) } else { draw_play(edit page, state) }
+  if state.mode == :reading_rules {
+    rules_page.draw(edit page)
+    paint.labeled(edit page, 0, page_rows - 1, [("to the furnaces", "Enter"), ("quit", "q")])
+  } else if state.day.is_over() {
+    draw_evening(edit page, state)
+  } else {
+    draw_play(edit page, state)
+  }
+
   page
 }
 
@@ -90,6 +126,11 @@ fn draw_play(edit page: Frame, state: App) {
 }
 
 fn draw_footer(edit page: Frame, state: App) {
+  if state.mode == :confirming_quit {
+    page.put(0, page_rows - 2, "Leave the fires? This day won't be saved.", paint.warning)
+    return paint.labeled(edit page, 0, page_rows - 1, [("quit", "y"), ("stay", "n")])
+  }
+
   pips = state.day.orders.roll[state.selected]
   page.put(0, page_rows - 3, state.notice, paint.warning)
   paint.labeled(edit page, 0, page_rows - 2, [
@@ -103,6 +144,7 @@ fn draw_footer(edit page: Frame, state: App) {
   paint.labeled(edit page, 0, page_rows - 1, [
     ("choose a die", "← →"),
     ("end the hour", "Enter"),
+    ("rules", "?"),
     ("quit", "q"),
   ])
 }

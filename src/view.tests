@@ -67,3 +67,21 @@ test "the chart stays until r replays the day or n begins another" {
   next = play("{whole_day()}n").0
   expect next.day_number != 1 and next.day.hour() == 1
 }
+
+fn has_quit_after(keys: Str) -> Bool {
+  var state = App.new(1), session = ui.Session.new((80, 24))
+  session.send_keys(keys)
+  _ = render(edit session, edit state)
+  session.has_quit()
+}
+
+test "q asks first, but only in the middle of a day" {
+  expect has_quit_after("q") and has_quit_after("{whole_day()}q") and has_quit_after("wwww\rqy")
+  expect not has_quit_after("wwww\rqq") and not has_quit_after("wwww\rqny")
+  expect screen_after("wwww\rqwn") == screen_after("wwww\r")
+}
+
+test "the rules can be read at any time, and leave the day as it was" {
+  expect screen_after("wwww?").contains("A room's heat is the sum")
+  expect screen_after("wwww?u\r") == screen_after("wwww")
+}

@@ -1,6 +1,6 @@
 // Types into the built program, PROGRAM, on a terminal of its own, and checks what it draws.
 //
-// Keep this to starting, a key or two and quitting. Test whole screens with a ui.Session.
+// Keep this to starting, one plain day and quitting. Test whole screens with a ui.Session.
 import exec
 import net
 import settings
@@ -28,9 +28,13 @@ fn main() {
   :started(child) = exec.start(program, options) else panic("it didn't start")
   terminal = Exec.stream(child, :input) else panic("it has no terminal")
   var screen = tui.Pane.new(80, 24, 0)
+  wait_for(terminal, edit screen, "You tend the fires")
+  terminal.add("\r".bytes)
   wait_for(terminal, edit screen, "Hour 1 of")
   terminal.add("wwww\r".bytes)
   wait_for(terminal, edit screen, "Hour 2 of")
+  terminal.add("wwww\r".repeat(11).bytes)
+  wait_for(terminal, edit screen, "coins in tips")
   terminal.add("q".bytes)
 
   // Read to the end, since it can't end while the terminal's buffer is full.
