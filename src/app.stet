@@ -9,6 +9,8 @@ pub data App {
   day: Game,
   mode: Mode = :playing,
   selected: Slot = 0,
+  // The dice that were given jobs this hour, with the latest last.
+  assigned: List<Slot> = [],
   // Why the last key was refused.
   notice: Text = "",
 }
@@ -37,6 +39,7 @@ pub fn App.assign(edit self, job: Job) {
     return @notice.add("A fire needs {logs_per_fire} logs. What you fetch comes back next hour.")
   }
 
+  @assigned.push(@selected)
   @select_idle_die()
 }
 
@@ -51,8 +54,13 @@ fn App.select_idle_die(edit self) {
   }
 }
 
+// Takes back the selected die or, if that has no job, the one that was placed last.
 pub fn App.take_back(edit self) {
   @notice.clear()
+  if @day.orders.jobs[@selected] is none {
+    @selected = @assigned.last_where(slot => @day.orders.jobs[slot] is not none) else return
+  }
+
   @day.take_back(@selected)
 }
 
@@ -66,4 +74,5 @@ pub fn App.end_hour(edit self) {
 
   @day.end_hour()
   @selected = 0
+  @assigned.clear()
 }

@@ -24,6 +24,12 @@ test "each key gives the selected die its job, and moves on to an idle one" {
   expect jobs_after("w{right}w{left}{each("u", "\x7f")}") == [:fetch_wood, none, none, none]
 }
 
+test "u on an idle die takes back the latest one placed" {
+  expect jobs_after("{left}awu") == [none, none, none, :stoke(:a)]
+  expect jobs_after("{left}awuub") == [none, none, none, :stoke(:b)]
+  expect screen_after("u") == screen_after("")
+}
+
 test "Enter waits until every die has a job" {
   (state, screen) = play("www\r")
   expect state.day.hour() == 1 and screen.contains("Every die needs a job")
