@@ -4,6 +4,9 @@ import ./orders { Job, Slot, hand_size, logs_per_fire }
 
 pub type Mode = playing | reading_rules | confirming_quit
 
+// The hour that has just ended, which is shown for a moment while its dice move.
+pub data Replay { before: Game, percent: Int = 0 }
+
 pub data App {
   day_number: u64,
   day: Game,
@@ -13,6 +16,7 @@ pub data App {
   assigned: List<Slot> = [],
   // Why the last key was refused.
   notice: Text = "",
+  replay: Replay? = none,
 }
 
 // A day whose number is short enough to pass on to a friend.
@@ -22,14 +26,24 @@ pub fn App.new(day_number: u64) -> App { App { day_number, day: Game.new(day_num
 
 pub fn App.has_progress_to_lose(self) -> Bool { @day.hour() > 1 and not @day.is_over() }
 
+// Any key does this first, so the player never has to wait for a replay.
+pub fn App.dismiss(edit self) {
+  @notice.clear()
+  @replay = none
+}
+
+pub fn App.advance_replay(edit self, percent: Int) {
+  edit replay = @replay else return
+  replay.percent += percent
+  if replay.percent > 100 { @replay = none }
+}
+
 // The selection wraps around at the ends of the hand.
 pub fn App.move_selection(edit self, step: Int) {
-  @notice.clear()
   @selected = (@selected + step).floor_mod(hand_size)
 }
 
 pub fn App.assign(edit self, job: Job) {
-  @notice.clear()
   room = @day.orders.roll[@selected]
   if job is :steer(shutter) and @day.shutters()[room - 1] == shutter {
     return @notice.add("Room {room}'s shutter is already set that way.")
@@ -56,7 +70,6 @@ fn App.select_idle_die(edit self) {
 
 // Takes back the selected die or, if that has no job, the one that was placed last.
 pub fn App.take_back(edit self) {
-  @notice.clear()
   if @day.orders.jobs[@selected] is none {
     @selected = @assigned.last_where(slot => @day.orders.jobs[slot] is not none) else return
   }
@@ -65,13 +78,13 @@ pub fn App.take_back(edit self) {
 }
 
 pub fn App.end_hour(edit self) {
-  @notice.clear()
   if @day.is_over() { return }
   if not @day.orders.is_complete() {
     @select_idle_die()
     return @notice.add("Every die needs a job first. Fetching wood is always allowed.")
   }
 
+  @replay = Replay { before: @day }
   @day.end_hour()
   @selected = 0
   @assigned.clear()

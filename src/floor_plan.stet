@@ -119,3 +119,49 @@ fn draw_shutter(edit page: Frame, room: Room, shutter: Shutter) {
 
   if shutter == :shut { page.put(left + room_width - 8, top, " shut ", fire) }
 }
+
+// Draws over `draw`'s picture, with the dice this far through the step that ends the hour.
+pub fn draw_creeping(edit page: Frame, day: Game, percent: Int) {
+  for room in rooms {
+    page.put(left_of(room) + 1, top_of(room) + now_row, " ".repeat(room_width - 2), faint)
+  }
+
+  for furnace in Furnace.all { page.put(2, top_of(furnace.feeds) + now_row, "   ", faint) }
+
+  (dice, shutters) = (day.dice_in_play(), day.shutters())
+  var arrived = 0
+  after = day.forecast().floor
+  for index, die in dice {
+    from = position(dice, index)
+    var to = copy from
+    if die.after_step(shutters) is not none {
+      to = position(after, arrived)
+      arrived += 1
+    } else if die.pips > 1 {
+      to.0 = paint.page_columns  // It leaves by the chimney.
+    }
+
+    (column, row) = (between(from.0, to.0, percent), between(from.1, to.1, percent))
+    pips = if percent < 50 { die.pips } else { die.pips - 1 }
+    if pips > 0 {
+      page.put(column, row, " {pips} ", paint.ember(pips))
+    } else {
+      page.put(column, row, " · ", faint)
+    }
+  }
+}
+
+// The column and row where this one of the dice rests.
+fn position(dice: [Die], index: Size) -> (Int, Int) {
+  die = dice[index]
+  match die.place {
+    :furnace(furnace) => (2, top_of(furnace.feeds) + now_row)
+    :under(room) => {
+      earlier = dice[..index].count(other => other.place == die.place)
+      (column, _) = die_slot(earlier, dice.count(other => other.place == die.place), die.pips)
+      (left_of(room) + column, top_of(room) + now_row)
+    }
+  }
+}
+
+fn between(from: Int, to: Int, percent: Int) -> Int { from + (to - from) * percent / 100 }

@@ -4,7 +4,7 @@ import extra/tui { Frame }
 import ./app { App }
 import ./evening
 import ./floor_plan
-import ./game { hours_in_day }
+import ./game { Game, hours_in_day }
 import ./guest_list
 import ./hand
 import ./orders { Job }
@@ -20,6 +20,9 @@ const job_keys: [(Char, Job); 6] = [
   ('s', :steer(:shut)),
 ]
 
+const replay_tick = 30ms
+const replay_percent_per_tick = 5
+
 // This runs again after every key or timer, so change the state only inside a handler.
 pub fn show(edit state: App) {
   ui.with_size((columns, rows) => {
@@ -30,6 +33,10 @@ pub fn show(edit state: App) {
       if ui.is_pressed(:char('q')) { ui.quit() }
     } else {
       handle_keys(edit state)
+      if state.replay is not none and ui.every("replay", replay_tick) {
+        state.advance_replay(replay_percent_per_tick)
+      }
+
       ui.canvas((edit frame) => {
         frame.put_frame((columns - page_columns) / 2, (rows - page_rows) / 2, page_for(state))
       })
@@ -38,6 +45,11 @@ pub fn show(edit state: App) {
 }
 
 fn handle_keys(edit state: App) {
+  ui.intercept_keys(_ => {
+    state.dismiss()
+    false
+  })
+
   match state.mode {
     :reading_rules => if is_any_pressed([:enter, :escape, :char(' '), :char('?')]) {
       state.mode = :playing
@@ -93,10 +105,13 @@ fn page_for(state: App) -> Frame {
   if state.mode == :reading_rules {
     rules_page.draw(edit page)
     paint.labeled(edit page, 0, page_rows - 1, [("to the furnaces", "Enter"), ("quit", "q")])
+  } else if state.replay is some(replay) {
+    draw_play(edit page, state, replay.before)
+    floor_plan.draw_creeping(edit page, replay.before, replay.percent)
   } else if state.day.is_over() {
     draw_evening(edit page, state)
   } else {
-    draw_play(edit page, state)
+    draw_play(edit page, state, state.day)
   }
 
   page
@@ -112,8 +127,7 @@ fn draw_evening(edit page: Frame, state: App) {
   ])
 }
 
-fn draw_play(edit page: Frame, state: App) {
-  day = state.day
+fn draw_play(edit page: Frame, state: App, day: Game) {
   paint.labeled(edit page, 27, 0, [
     ("Hour", "{day.hour()} of {hours_in_day}"),
     ("Wood", "{day.orders.wood} → {day.orders.wood_left()}"),
@@ -122,16 +136,16 @@ fn draw_play(edit page: Frame, state: App) {
   floor_plan.draw(edit page, day)
   hand.draw(edit page, day.orders, state.selected)
   guest_list.draw(edit page, day)
-  draw_footer(edit page, state)
+  draw_footer(edit page, state, day)
 }
 
-fn draw_footer(edit page: Frame, state: App) {
+fn draw_footer(edit page: Frame, state: App, day: Game) {
   if state.mode == :confirming_quit {
     page.put(0, page_rows - 2, "Leave the fires? This day won't be saved.", paint.warning)
     return paint.labeled(edit page, 0, page_rows - 1, [("quit", "y"), ("stay", "n")])
   }
 
-  pips = state.day.orders.roll[state.selected]
+  pips = day.orders.roll[state.selected]
   page.put(0, page_rows - 3, state.notice, paint.warning)
   paint.labeled(edit page, 0, page_rows - 2, [
     ("This {pips}: furnace", "a b"),

@@ -7,11 +7,22 @@ fn render(edit session: ui.Session, edit state: App) -> Text {
   session.render((edit provider) => with ui.View = edit provider { show(edit state) }).text()
 }
 
+// Types the keys, and waits for the dice to come to rest.
+fn type_keys(edit session: ui.Session, edit state: App, keys: Str) -> Text {
+  session.send_keys(keys)
+  var screen = render(edit session, edit state)
+  while state.replay is not none {
+    session.advance(replay_tick)
+    screen = render(edit session, edit state)
+  }
+
+  screen
+}
+
 // Returns the state and the screen after these keys are typed on day 1.
 fn play(keys: Str, size: (Int, Int) = (80, 24)) -> (App, Text) {
   var state = App.new(1), session = ui.Session.new(size)
-  session.send_keys(keys)
-  screen = render(edit session, edit state)
+  screen = type_keys(edit session, edit state, keys)
   (state, screen)
 }
 
@@ -90,4 +101,19 @@ test "q asks first, but only in the middle of a day" {
 test "the rules can be read at any time, and leave the day as it was" {
   expect screen_after("wwww?").contains("A room's heat is the sum")
   expect screen_after("wwww?u\r") == screen_after("wwww")
+}
+
+test "dice are seen to creep, and a key cuts that short without being lost" {
+  var state = App.new(1), session = ui.Session.new((80, 24))
+  session.send_keys("wwww\r")
+  var screen = render(edit session, edit state)
+  for _ in 0..6 {
+    session.advance(replay_tick)
+    screen = render(edit session, edit state)
+  }
+
+  expect screen.contains("Hour 1 of") and screen.contains("═▶│            5      │")
+  session.send_keys("w")
+  expect render(edit session, edit state).contains("Hour 2 of")
+  expect state.day.orders.jobs == [:fetch_wood, none, none, none]
 }
