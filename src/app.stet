@@ -45,8 +45,8 @@ pub fn App.move_selection(edit self, step: Int) {
 
 pub fn App.assign(edit self, job: Job) {
   room = @day.orders.roll[@selected]
-  if job is :steer(shutter) and @day.shutters()[room - 1] == shutter {
-    return @notice.add("Room {room}'s shutter is already set that way.")
+  if job is :steer(shutter) and @day.old_shutters[room - 1] == shutter {
+    return @notice.add("Room {room}'s shutter was already set that way when the hour began.")
   }
 
   @day.assign(@selected, job) catch _ {

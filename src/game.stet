@@ -25,7 +25,7 @@ pub type Game {
   pub readonly orders: Orders,
   pub readonly floor: List<Die>,
   // As they stood before this hour's orders.
-  old_shutters: Shutters = [:east; 6],
+  pub readonly old_shutters: Shutters = [:east; 6],
   // All of the day's bathers, in the order that they arrive.
   pub readonly bathers: List<Bather>,
   // An entry for each hour that has ended.

@@ -49,6 +49,7 @@ test "Enter waits until every die has a job" {
 
 test "a die isn't wasted on a shutter that's already set" {
   expect jobs_after("e") == [none; 4] and screen_after("e").contains("already set")
+  expect jobs_after("s{left}e") == [:steer(:shut), none, none, none]
 }
 
 test "a fire with no wood is refused, with the reason" {
