@@ -68,6 +68,15 @@ pub fn Orders.is_complete(self) -> Bool { @jobs.all(job => job is not none) }
 
 // The shutters once the dice have turned them.
 pub fn Orders.steer(self, shutters: Shutters) -> Shutters {
+  claim every slot in 0..hand_size {
+    if @jobs[slot] is some(:steer(shutter)) { result[@roll[slot] - 1] == shutter }
+  }
+
+  claim every room in 1..=6 {
+    result[room - 1] == shutters[room - 1]
+      or any slot in 0..hand_size { @jobs[slot] is some(:steer(_)) and @roll[slot] == room }
+  }
+
   var turned = shutters
   for slot in 0..hand_size {
     if @jobs[slot] is some(:steer(shutter)) { turned[@roll[slot] - 1] = shutter }

@@ -118,3 +118,41 @@ test "dice are seen to creep, and a key cuts that short without being lost" {
   expect render(edit session, edit state).contains("Hour 2 of")
   expect state.day.orders.jobs == [:fetch_wood, none, none, none]
 }
+
+// The dice and the sum that each room shows after this label, read from the screen alone.
+fn rows_labeled(screen: Str, label: Str) -> List<(List<Int>, Int)> {
+  var rows = List<(List<Int>, Int)>()
+  for cell in screen.split_text("│") {
+    rest = cell.strip_prefix(label) else continue
+    (faces, sum) = (rest[..rest.size - 2], rest[rest.size - 2..].trim())
+    pips = faces.bytes.filter(byte => byte.is_digit()).map(digit => Int(digit - '0'))
+    rows.push((pips, sum.to_int() else panic("no sum in {cell}")))
+  }
+
+  rows
+}
+
+type KeyIndex = Int where 0 <= it < 9
+
+test "whatever is typed, the sums on the screen add up and its forecast comes true" (
+  number: u64,
+  hours: [[KeyIndex; 6]; 11],
+) {
+  set_time_limit(120s)
+  keys = ["a", "b", "e", "c", "s", "w", "u", left, right]
+  var state = App.new(number), session = ui.Session.new((80, 24))
+  for presses in hours {
+    var screen = type_keys(edit session, edit state, presses.map(index => keys[index]).join(""))
+    while not state.day.orders.is_complete() { screen = type_keys(edit session, edit state, "w") }
+
+    forecast = rows_labeled(screen, "next")
+    expect forecast.size == 6 and forecast.all(((pips, sum)) => pips.sum() == sum)
+    for bather in state.day.bathers {
+      // A bather is both in a room and on the list.
+      if bather.is_bathing(state.day.hour()) { expect screen.count(bather.name) == 2 }
+    }
+
+    // The arrow skips the replay.
+    expect rows_labeled(type_keys(edit session, edit state, "\r{right}"), "now") == forecast
+  }
+}
