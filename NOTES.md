@@ -12,3 +12,17 @@
 5. Each die does one job, and I never burn wood that I don't have.
 6. Only a satisfied bather tips, and every satisfied bather does.
 7. I can always finish the day, and its chart shows the heat that each room really had.
+
+## Other rules that a player would notice
+- A day begins with 6 logs, every shutter open to the east, and a 5 under room 1 and a 3 under room 2.
+- The step from a furnace to the first room costs a pip too, so a 1 burns its wood and warms nothing.
+- A die that's put on a furnace or a shutter that already has one sends the other back to the hand.
+- A die can't be spent on setting a shutter to where it stood when the hour began.
+- An hour can't end until all four dice have jobs. Wood that's left at the end of the day is worth nothing.
+- Twelve bathers come each day, four of each liking, in hours 1 to 10, with two in hours 5 and 7. The first never likes it hot.
+- Each hour the bathers choose afresh, in the order that they arrived, so an earlier one can take a later one's seat.
+- Between rooms that are equally near their liking, a bather takes the shorter walk, and then the lower number.
+- The entrance is one door from rooms 5 and 6, so a newcomer can't reach room 1 or 2.
+- Bathers are drawn, and floors are colored, as the forecast has them.
+- Any key skips the animation at the end of an hour, and still does its usual job.
+- `q` asks first from the second hour until the day ends, unless the terminal is too small to show the game. Such a terminal takes no other key.

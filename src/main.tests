@@ -36,3 +36,8 @@ test "it says so if there's no terminal" {
   Terminal.attached = false
   expect main() == 1 and Log.lines.any(line => line.contains("can't use the terminal"))
 }
+
+test "a day that isn't a number is refused before the screen is taken over" {
+  Env.arguments = ["--day", "tuesday"]
+  expect main() == 2 and not Stdout.out.contains("BATHHOUSE")
+}
