@@ -86,7 +86,8 @@ pub fn Game.dice_in_play(self) -> List<Die> { @floor + @orders.furnace_dice() }
 
 // This is worked out afresh each time, so it can't fall behind the orders.
 pub fn Game.forecast(self) -> Forecast {
-  claim result.floor == hypocaust.creep(@floor + @orders.furnace_dice(), @shutters())
+  claim result.floor
+    == hypocaust.creep(@floor + @orders.furnace_dice(), @orders.steer(@old_shutters))
   claim every room in hypocaust.rooms {
     result.heats[room - 1] == hypocaust.heat(result.floor, room)
   }

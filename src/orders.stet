@@ -17,7 +17,7 @@ pub type Orders {
   pub readonly wood: Size,
   pub readonly jobs: [Job?; hand_size] = [none; hand_size],
 }
-  claim logs_burned(@jobs) <= @wood
+  claim 3 * @jobs.count(job => job is some(:stoke(_))) <= @wood
 
   // A furnace takes one die, and so does a shutter.
   claim every i in 0..hand_size {
