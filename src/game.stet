@@ -1,5 +1,4 @@
 // One day at the baths. A round of the game is one of the day's hours.
-import arrays
 import random
 import ./bathers { Bather, Liking, Soak, choose_rooms }
 import ./hypocaust { Die, Heats, Room, Shutters }
@@ -95,8 +94,14 @@ pub fn Game.forecast(self) -> Forecast {
   claim result.seats == choose_rooms(@bathers, @hour(), result.heats)
 
   floor = hypocaust.creep(@dice_in_play(), @shutters())
-  heats = arrays.map(hypocaust.rooms, room => hypocaust.heat(floor, room))
+  heats = heats_of(floor)
   Forecast { floor, heats, seats: choose_rooms(@bathers, @hour(), heats) }
+}
+
+fn heats_of(floor: [Die]) -> Heats {
+  var heats = [0; 6]
+  for room in 1..=6 { heats[room - 1] = hypocaust.heat(floor, room) }
+  heats
 }
 
 // What this hour will add to the tips.
