@@ -60,6 +60,11 @@ pub spec fn is_one_step(before: Die, after: Die, shutters: Shutters) -> Bool {
     and room == mapped_next(before.place, shutters)
 }
 
+// The dice that neither go out nor go up the chimney this round.
+pub spec fn survivors(dice: [Die], shutters: Shutters) -> [Die] {
+  dice.filter(die => die.pips > 1 and mapped_next(die.place, shutters) != 0)
+}
+
 // The room that the air reaches next, or none if it goes up the chimney.
 pub fn downstream(place: Place, shutters: Shutters) -> Room? {
   match place {
@@ -87,8 +92,12 @@ pub fn creep(dice: [Die], shutters: Shutters) -> List<Die> {
     any before in dice { is_one_step(before, after, shutters) }
   }
 
-  // No die is counted twice or lost: a room gets just what's steered to it, less a pip for each
-  // die.
+  // No die is counted twice, lost, split or merged: the dice that come out are the survivors, one
+  // for one and in order.
+  claim result.size == survivors(dice, shutters).size
+  claim every at, before in survivors(dice, shutters) { is_one_step(before, result[at], shutters) }
+
+  // A room gets just what's steered to it, less a pip for each die.
   claim every room in rooms {
     result.sum(die => if die.place == :under(room) { Int(die.pips) } else { 0 })
       == dice.sum(die => if mapped_next(die.place, shutters) == room { die.pips - 1 } else { 0 })

@@ -24,3 +24,8 @@ test "shutters that face each other swap their dice once" {
 test "a shut room keeps its dice, which still cool and go out" {
   expect creep([under(5, 4), under(5, 1)], [:shut; 6]) == [under(5, 3)]
 }
+
+test "dice that share a room stay separate dice" {
+  expect creep([under(3, 5), under(3, 3), under(3, 3)], [:shut; 6])
+    == [under(3, 4), under(3, 2), under(3, 2)]
+}
