@@ -37,10 +37,35 @@ pub fn logs_burned(jobs: [Job?; hand_size]) -> Int {
   logs_per_fire * jobs.count(job => job is some(:stoke(_)))
 }
 
+// Whether two dice want the same furnace, or the same room's shutter.
+spec fn are_rivals(job: Job, pips: Pips, other_job: Job?, other_pips: Pips) -> Bool {
+  (job is :stoke(_) and other_job == job)
+    or (job is :steer(_) and other_job is some(:steer(_)) and other_pips == pips)
+}
+
+// Whether this die has been given this job, and every other has kept its own unless it's a rival.
+pub spec fn is_assigned(before: Orders, after: Orders, slot: Slot, job: Job) -> Bool {
+  after.jobs[slot] == job and every other in 0..hand_size {
+    had = before.jobs[other]
+    is_rival = are_rivals(job, before.roll[slot], had, before.roll[other])
+    other == slot or after.jobs[other] == if is_rival { none } else { had }
+  }
+}
+
+// A fire needs 3 logs, or 6 if another die is in the other furnace.
+pub spec fn lacks_wood(orders: Orders, slot: Slot, job: Job) -> Bool {
+  is_second_fire = any other in 0..hand_size {
+    other != slot and orders.jobs[other] is some(:stoke(_)) and orders.jobs[other] != job
+  }
+
+  job is :stoke(_) and orders.wood < if is_second_fire { 6 } else { 3 }
+}
+
 // Gives a die a job in place of any that it had. A die that already has that furnace or shutter
 // goes back to the hand.
 pub fn Orders.assign(edit self, slot: Slot, job: Job) {
-  claim if succeeds { @jobs[slot] == job } else { @jobs == old @jobs }
+  claim if succeeds { is_assigned(old self, self, slot, job) } else { @jobs == old @jobs }
+  claim fails == lacks_wood(old self, slot, job)
   claim if job is not :stoke(_) or logs_burned(old @jobs) + logs_per_fire <= @wood { succeeds }
   claim @roll == old @roll and @wood == old @wood
 
@@ -62,9 +87,19 @@ fn Orders.is_in_the_way(self, other: Slot, pips: Pips, job: Job) -> Bool {
   }
 }
 
-pub fn Orders.take_back(edit self, slot: Slot) { @jobs[slot] = none }
+pub fn Orders.take_back(edit self, slot: Slot) {
+  claim @jobs[slot] is none
+  claim every other in 0..hand_size { other == slot or @jobs[other] == (old @jobs)[other] }
+  claim @roll == old @roll and @wood == old @wood
 
-pub fn Orders.is_complete(self) -> Bool { @jobs.all(job => job is not none) }
+  @jobs[slot] = none
+}
+
+pub fn Orders.is_complete(self) -> Bool {
+  claim result == not @jobs.has(none)
+
+  @jobs.all(job => job is not none)
+}
 
 // The shutters once the dice have turned them.
 pub fn Orders.steer(self, shutters: Shutters) -> Shutters {
