@@ -121,6 +121,15 @@ pub fn Orders.steer(self, shutters: Shutters) -> Shutters {
 }
 
 pub fn Orders.furnace_dice(self) -> List<Die> {
+  // Each die that stokes a furnace is in that furnace, with the pips that it rolled, and there are
+  // no others.
+  claim result.size == @jobs.count(job => job is some(:stoke(_)))
+  claim every slot in 0..hand_size {
+    if @jobs[slot] is some(:stoke(furnace)) {
+      result.has(Die { pips: @roll[slot], place: :furnace(furnace) })
+    }
+  }
+
   var dice = List<Die>()
   for slot in 0..hand_size {
     if @jobs[slot] is some(:stoke(furnace)) {
@@ -141,4 +150,18 @@ pub fn Orders.logs_fetched(self) -> Size {
   logs
 }
 
-pub fn Orders.wood_left(self) -> Size { @wood - logs_burned(@jobs) + @logs_fetched() }
+// What a die with this job adds to the shed, or takes from it.
+spec fn change_in_logs(job: Job?, pips: Pips) -> Int {
+  match job {
+    some(:stoke(_)) => -3
+    some(:fetch_wood) => pips
+    some(:steer(_)) | none => 0
+  }
+}
+
+pub fn Orders.wood_left(self) -> Size {
+  claim result
+    == @wood + range_list(0, hand_size).sum(slot => change_in_logs(@jobs[slot], @roll[slot]))
+
+  @wood - logs_burned(@jobs) + @logs_fetched()
+}
