@@ -18,7 +18,20 @@ pub data Soak { room: Room, heat: Int }
 
 pub data Bather { name: Text, liking: Liking, arrival_hour: Int, soaks: List<Soak> = [] }
 
+claim Liking.cool.ideal == 2 and Liking.warm.ideal == 5 and Liking.hot.ideal == 8
+
 pub fn Liking.miss(self, heat: Int) -> Int { (heat - @ideal).abs() }
+
+// The table of tips in README.md, written out.
+pub spec fn listed_tip(liking: Liking, heat: Int) -> Int {
+  match (liking, heat) {
+    (:cool, 1 | 3) => 1
+    (:cool, 2) | (:warm, 4 | 6) => 2
+    (:warm, 5) | (:hot, 7 | 9) => 3
+    (:hot, 8) => 4
+    else => 0
+  }
+}
 
 // The coins for one hour at this heat. The ideal itself earns one extra.
 pub fn Liking.tip_for(self, heat: Int) -> Int {
@@ -29,6 +42,7 @@ pub fn Liking.tip_for(self, heat: Int) -> Int {
   }
 
   claim 0 <= result <= 4
+  claim result == listed_tip(self, heat)
 
   match @miss(heat) {
     0 => @tip + 1
@@ -37,13 +51,26 @@ pub fn Liking.tip_for(self, heat: Int) -> Int {
   }
 }
 
-pub fn Bather.tips(self) -> Int { @soaks.sum(soak => @liking.tip_for(soak.heat)) }
+pub fn Bather.tips(self) -> Int {
+  claim result == @soaks.sum(soak => listed_tip(@liking, soak.heat))
+
+  @soaks.sum(soak => @liking.tip_for(soak.heat))
+}
+
 pub fn Bather.has_left(self) -> Bool { @soaks.size >= hours_per_visit }
 
-pub fn Bather.is_bathing(self, hour: Int) -> Bool { @arrival_hour <= hour and not @has_left() }
+pub fn Bather.is_bathing(self, hour: Int) -> Bool {
+  claim result == (hour >= @arrival_hour and @soaks.size < 3)
+
+  @arrival_hour <= hour and not @has_left()
+}
 
 // This is none before their first hour, when they're at the entrance.
-pub fn Bather.last_room(self) -> Room? { @soaks.last()?.room }
+pub fn Bather.last_room(self) -> Room? {
+  claim if @soaks.is_empty() { result is none } else { result == @soaks[@soaks.size - 1].room }
+
+  @soaks.last()?.room
+}
 
 // Every room has a door to those beside it. The entrance opens on the two eastern rooms.
 pub fn doors_between(from: Room?, to: Room) -> Int {
@@ -68,15 +95,23 @@ spec fn is_reachable(bather: Bather, room: Room, taken: [Room?]) -> Bool {
   doors_between(bather.last_room(), room) <= 2 and taken.count(seat => seat == room) < 2
 }
 
+// Whether the bather would rather have `room` than `other`.
+spec fn prefers(bather: Bather, room: Room, other: Room, heats: Heats) -> Bool {
+  miss = (heats[room - 1] - bather.liking.ideal).abs()
+  other_miss = (heats[other - 1] - bather.liking.ideal).abs()
+  if miss != other_miss { return miss < other_miss }
+
+  walk = doors_between(bather.last_room(), room)
+  other_walk = doors_between(bather.last_room(), other)
+  if walk != other_walk { walk < other_walk } else { room < other }
+}
+
 // Whether `choice` is a reachable room that no other beats, or is none because none is reachable.
 spec fn is_best(choice: Room?, bather: Bather, heats: Heats, taken: [Room?]) -> Bool {
   match choice {
     none => every room in rooms { not is_reachable(bather, room, taken) }
     some(chosen) => is_reachable(bather, chosen, taken) and every room in rooms {
-      if is_reachable(bather, room, taken) {
-        (heats[chosen - 1] - bather.liking.ideal).abs()
-          <= (heats[room - 1] - bather.liking.ideal).abs()
-      }
+      if is_reachable(bather, room, taken) { not prefers(bather, room, chosen, heats) }
     }
   }
 }
