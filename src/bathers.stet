@@ -51,8 +51,12 @@ pub fn Liking.tip_for(self, heat: Int) -> Int {
   }
 }
 
+pub spec fn tips_due(bather: Bather) -> Int {
+  bather.soaks.sum(soak => listed_tip(bather.liking, soak.heat))
+}
+
 pub fn Bather.tips(self) -> Int {
-  claim result == @soaks.sum(soak => listed_tip(@liking, soak.heat))
+  claim result == tips_due(self)
 
   @soaks.sum(soak => @liking.tip_for(soak.heat))
 }

@@ -1,8 +1,8 @@
 // One day at the baths. A round of the game is one of the day's hours.
 import random
-import ./bathers { Bather, Liking, Soak, choose_rooms }
+import ./bathers { Bather, Liking, Soak, choose_rooms, listed_tip, tips_due }
 import ./hypocaust { Die, Heats, Room, Shutters }
-import ./orders { Job, Orders, Roll, Slot }
+import ./orders { Job, Orders, Roll, Slot, is_assigned, is_taken_back, lacks_wood }
 
 pub const hours_in_day = 12
 const wood_at_dawn = 6
@@ -74,11 +74,29 @@ fn invite(edit rng: random.Rng) -> List<Bather> {
 // The first hour is 1.
 pub fn Game.hour(self) -> Int { @chart.size + 1 }
 pub fn Game.is_over(self) -> Bool { @chart.size >= hours_in_day }
-pub fn Game.tips(self) -> Int { @bathers.sum(bather => bather.tips()) }
 pub fn Game.shutters(self) -> Shutters { @orders.steer(@old_shutters) }
 
-pub fn Game.assign(edit self, slot: Slot, job: Job) { @orders.assign(slot, job) }
-pub fn Game.take_back(edit self, slot: Slot) { @orders.take_back(slot) }
+pub fn Game.tips(self) -> Int {
+  claim result == @bathers.sum(bather => tips_due(bather))
+
+  @bathers.sum(bather => bather.tips())
+}
+
+pub fn Game.assign(edit self, slot: Slot, job: Job) {
+  claim fails == lacks_wood(old @orders, slot, job)
+  claim if succeeds { is_assigned(old @orders, @orders, slot, job) } else { @orders == old @orders }
+  claim @orders.roll == old @orders.roll and @orders.wood == old @orders.wood
+  claim identical(self, Game { ..old self, orders: @orders })
+
+  @orders.assign(slot, job)
+}
+
+pub fn Game.take_back(edit self, slot: Slot) {
+  claim is_taken_back(old @orders, @orders, slot)
+  claim identical(self, Game { ..old self, orders: @orders })
+
+  @orders.take_back(slot)
+}
 
 // The dice that will creep when the hour ends.
 pub fn Game.dice_in_play(self) -> List<Die> { @floor + @orders.furnace_dice() }
@@ -91,7 +109,7 @@ pub fn Game.forecast(self) -> Forecast {
     result.heats[room - 1] == hypocaust.heat(result.floor, room)
   }
 
-  claim result.seats == choose_rooms(@bathers, @hour(), result.heats)
+  claim result.seats == choose_rooms(@bathers, @chart.size + 1, result.heats)
 
   floor = hypocaust.creep(@dice_in_play(), @shutters())
   heats = heats_of(floor)
@@ -104,11 +122,23 @@ fn heats_of(floor: [Die]) -> Heats {
   heats
 }
 
+// What the first `count` bathers will tip for an hour that ends as forecast.
+spec fn tips_promised(guests: [Bather], forecast: Forecast, count: Int) -> Int {
+  range_list(0, count).sum(at => match (guests.get(at), forecast.seats.get(at)) {
+    (some(guest), some(some(room))) => listed_tip(guest.liking, forecast.heats[room - 1])
+    else => 0
+  })
+}
+
 // What this hour will add to the tips.
 pub fn Game.forecast_tips(self) -> Int {
+  claim result == tips_promised(@bathers, @forecast(), @bathers.size)
+
   forecast = @forecast()
   var tips = 0
   for at, bather in @bathers {
+    invariant tips == tips_promised(@bathers, forecast, at)
+
     if forecast.seats[at] is some(room) { tips += bather.liking.tip_for(forecast.heats[room - 1]) }
   }
 
@@ -118,10 +148,24 @@ pub fn Game.forecast_tips(self) -> Int {
 // Whether the bather has spent one more hour, in `seat` and at its heat, or none if there's no
 // seat.
 spec fn has_soaked(before: Bather, after: Bather, seat: Room?, heats: Heats) -> Bool {
-  after.liking == before.liking and match seat {
+  after == Bather { ..before, soaks: after.soaks } and match seat {
     none => after.soaks == before.soaks
     some(room) => after.soaks == before.soaks + [Soak { room, heat: heats[room - 1] }]
   }
+}
+
+// By induction on how many of the bathers have been counted.
+proof fn soaks_pay_as_promised(before: [Bather], after: [Bather], forecast: Forecast, count: Int) {
+  require 0 <= count <= before.size and after.size == before.size
+  require forecast.seats.size == before.size
+  require every at, bather in after {
+    has_soaked(before[at], bather, forecast.seats[at], forecast.heats)
+  }
+
+  claim after[..count].sum(bather => tips_due(bather))
+    == before[..count].sum(bather => tips_due(bather)) + tips_promised(before, forecast, count)
+
+  if count > 0 { soaks_pay_as_promised(before, after, forecast, count - 1) }
 }
 
 pub fn Game.end_hour(edit self) {
@@ -133,8 +177,14 @@ pub fn Game.end_hour(edit self) {
     has_soaked((old @bathers)[at], bather, promised.seats[at], promised.heats)
   }
 
+  claim @tips() == (old self).tips() + (old self).forecast_tips()
   claim @shutters() == (old self).shutters()
+  claim @old_shutters == (old @orders).steer(old @old_shutters)
   claim @orders.wood == (old @orders).wood_left()
+
+  // The next hour has the dice that were rolled for it at dawn, and none of them has a job.
+  claim @rolls == old @rolls and @orders.jobs == [none; 4]
+  claim if @chart.size < 12 { @orders.roll == @rolls[@chart.size] }
 
   forecast = @forecast()
   @floor = forecast.floor
@@ -146,6 +196,7 @@ pub fn Game.end_hour(edit self) {
     }
   }
 
+  proof soaks_pay_as_promised(old @bathers, @bathers, promised, @bathers.size)
   next_roll = if @is_over() { @orders.roll } else { @rolls[@chart.size] }
   @orders = Orders.new(next_roll, @orders.wood_left())
 }

@@ -87,10 +87,15 @@ fn Orders.is_in_the_way(self, other: Slot, pips: Pips, job: Job) -> Bool {
   }
 }
 
+// Whether this die has lost its job, and nothing else has changed.
+pub spec fn is_taken_back(before: Orders, after: Orders, slot: Slot) -> Bool {
+  after.roll == before.roll and after.wood == before.wood and every other in 0..hand_size {
+    after.jobs[other] == if other == slot { none } else { before.jobs[other] }
+  }
+}
+
 pub fn Orders.take_back(edit self, slot: Slot) {
-  claim @jobs[slot] is none
-  claim every other in 0..hand_size { other == slot or @jobs[other] == (old @jobs)[other] }
-  claim @roll == old @roll and @wood == old @wood
+  claim is_taken_back(old self, self, slot)
 
   @jobs[slot] = none
 }
