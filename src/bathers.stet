@@ -120,10 +120,28 @@ spec fn is_best(choice: Room?, bather: Bather, heats: Heats, taken: [Room?]) -> 
   }
 }
 
+proof fn seats_add_up(taken: [Room?]) {
+  claim taken.count(seat => seat is not none)
+    == rooms.sum(room => taken.count(seat => seat == room))
+
+  if not taken.is_empty() { seats_add_up(taken[..taken.size - 1]) }
+}
+
+// Everyone is within two doors of at least four rooms, which have eight seats between them.
+proof fn a_seat_is_free(bather: Bather, taken: [Room?]) {
+  claim if taken.count(seat => seat is not none) < 8 {
+    any room in rooms { is_reachable(bather, room, taken) }
+  }
+
+  seats_add_up(taken)
+}
+
 // A tie goes to the shorter walk, and then to the lower number, which is nearer the furnaces.
 fn Bather.choose_room(self, heats: Heats, taken: [Room?]) -> Room? {
   claim is_best(result, self, heats, taken)
+  claim if taken.count(seat => seat is not none) < 8 { result is not none }
 
+  proof a_seat_is_free(self, taken)
   from = @last_room()
   rooms
     .filter(room => doors_between(from, room) <= doors_per_hour)
@@ -144,6 +162,11 @@ pub fn choose_rooms(bathers: [Bather], hour: Int, heats: Heats) -> List<Room?> {
   }
 
   claim every room in rooms { result.count(seat => seat == room) <= 2 }
+
+  // Nobody is left standing, unless there are more than eight.
+  claim if bathers.count(bather => bather.is_bathing(hour)) <= 8 {
+    every at, bather in bathers { (result[at] is not none) == bather.is_bathing(hour) }
+  }
 
   var chosen = List<Room?>()
   for bather in bathers {

@@ -30,6 +30,24 @@ pub type Game {
   // An entry for each hour that has ended.
   pub readonly chart: List<Heats> = [],
 }
+  claim @chart.size <= 12
+  claim keep_to_timetable(@bathers)
+  claim every bather in @bathers { agrees_with_chart(bather, @chart) }
+
+spec fn keep_to_timetable(guests: [Bather]) -> Bool {
+  guests.size <= 12 and every at, guest in guests {
+    guest.arrival_hour == [1, 2, 3, 4, 5, 5, 6, 7, 7, 8, 9, 10][at]
+  }
+}
+
+// Whether the bather has soaked in every hour since they came, up to three, and each time at the
+// heat that the chart gives their room.
+spec fn agrees_with_chart(bather: Bather, chart: [Heats]) -> Bool {
+  first = bather.arrival_hour - 1
+  first >= 0
+    and bather.soaks.size == min(max(chart.size - first, 0), 3)
+    and every at, soak in bather.soaks { soak.heat == chart[first + at][soak.room - 1] }
+}
 
 // How this hour will end, if the orders stay as they are.
 pub data Forecast {
@@ -40,6 +58,8 @@ pub data Forecast {
 }
 
 pub fn Game.new(day_number: u64) -> Game {
+  claim result.chart.is_empty() and result.bathers.size == 12
+
   var rng = random.new(day_number), rolls: [Roll; hours_in_day] = [[1; 4]; hours_in_day]
   for edit roll in rolls {
     for edit pips in roll { pips = 1 + rng.below(6) }
@@ -57,6 +77,8 @@ pub fn Game.new(day_number: u64) -> Game {
 // Each three bathers have one of each liking, so that days are alike in what they can pay. The
 // first bather never likes it hot, since no room within reach can be yet.
 fn invite(edit rng: random.Rng) -> List<Bather> {
+  claim keep_to_timetable(result) and every bather in result { bather.soaks.is_empty() }
+
   var likings = List<Liking>()
   while likings.size < arrival_hours.size {
     var three = Liking.all
@@ -110,6 +132,11 @@ pub fn Game.forecast(self) -> Forecast {
   }
 
   claim result.seats == choose_rooms(@bathers, @chart.size + 1, result.heats)
+
+  // Each bather has a seat in just the three hours of their visit.
+  claim every at, bather in @bathers {
+    (result.seats[at] is not none) == (0 <= @chart.size + 1 - bather.arrival_hour < 3)
+  }
 
   floor = hypocaust.creep(@dice_in_play(), @shutters())
   heats = heats_of(floor)
@@ -187,9 +214,9 @@ pub fn Game.end_hour(edit self) {
   claim if @chart.size < 12 { @orders.roll == @rolls[@chart.size] }
 
   forecast = @forecast()
+  @old_shutters = @shutters()
   @floor = forecast.floor
   @chart.push(forecast.heats)
-  @old_shutters = @shutters()
   for at, edit bather in @bathers {
     if forecast.seats[at] is some(room) {
       bather.soaks.push(Soak { room, heat: forecast.heats[room - 1] })
