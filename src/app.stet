@@ -1,6 +1,6 @@
 // The state of the interface, and what the player can do to it.
 import ./game { Game }
-import ./orders { Job, Slot, hand_size, logs_per_fire }
+import ./orders { Job, Slot, hand_size, is_assigned, lacks_wood, logs_per_fire }
 
 pub type Mode = playing | reading_rules | confirming_quit
 
@@ -44,6 +44,22 @@ pub fn App.move_selection(edit self, step: Int) {
 }
 
 pub fn App.assign(edit self, job: Job) {
+  claim never panics
+  claim terminates
+
+  // The selected die gets the job, unless that needs more wood or leaves a shutter as it began.
+  spec before = old @day.orders
+  spec slot = old @selected
+  spec is_wasted = job == :steer((old @day.old_shutters)[before.roll[slot] - 1])
+  claim if is_wasted or lacks_wood(before, slot, job) {
+    @day.orders == before and @selected == slot and not @notice.is_empty()
+  } else {
+    is_assigned(before, @day.orders, slot, job)
+      and (@day.orders.is_complete() or @day.orders.jobs[@selected] is none)
+  }
+
+  claim @day.chart == old @day.chart
+
   room = @day.orders.roll[@selected]
   if job is :steer(shutter) and @day.old_shutters[room - 1] == shutter {
     return @notice.add("Room {room}'s shutter was already set that way when the hour began.")
@@ -78,6 +94,16 @@ pub fn App.take_back(edit self) {
 }
 
 pub fn App.end_hour(edit self) {
+  claim never panics
+  claim terminates
+
+  // An hour ends if, and only if, there's one left and every die has a job.
+  claim if (old @day.chart).size < 12 and not (old @day.orders.jobs).has(none) {
+    @day.chart == old @day.chart + [(old @day).forecast().heats]
+  } else {
+    identical(@day, old @day)
+  }
+
   if @day.is_over() { return }
   if not @day.orders.is_complete() {
     @select_idle_die()

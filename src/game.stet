@@ -34,6 +34,9 @@ pub type Game {
   claim keep_to_timetable(@bathers)
   claim every bather in @bathers { agrees_with_chart(bather, @chart) }
 
+  // These bounds are loose. They only serve to show that no sum can overflow.
+  claim @orders.wood <= 6 + 24 * @chart.size and @floor.size <= 2 + 4 * @chart.size
+
 spec fn keep_to_timetable(guests: [Bather]) -> Bool {
   guests.size <= 12 and every at, guest in guests {
     guest.arrival_hour == [1, 2, 3, 4, 5, 5, 6, 7, 7, 8, 9, 10][at]
@@ -197,6 +200,9 @@ proof fn soaks_pay_as_promised(before: [Bather], after: [Bather], forecast: Fore
 
 pub fn Game.end_hour(edit self) {
   proved require not @is_over() and @orders.is_complete()
+  claim never panics
+  claim terminates
+
   spec promised = (old self).forecast()
   claim @floor == promised.floor and @chart == old @chart + [promised.heats]
   claim @bathers.size == (old @bathers).size
