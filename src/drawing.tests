@@ -1,0 +1,122 @@
+// Plays days by key, and compares each part of the screen with the game behind it. What each part
+// should show is worked out here, without the code that draws it.
+import extra/term_ui as ui
+import extra/tui { Color }
+import ./app { App }
+import ./bathers { Liking }
+import ./game { Game }
+import ./hypocaust { Die, Furnace, Room, rooms }
+import ./screens { Screen }
+import ./view
+
+// The column and row of each room's top left corner.
+const corners = [(9, 1), (9, 8), (32, 1), (32, 8), (55, 1), (55, 8)]
+
+table climate(heat: Int) -> (Str, Color) {
+  0     => ("", :numbered(244))
+  1..=3 => ("cool", :numbered(39))
+  4..=6 => ("warm", :numbered(214))
+  7..=9 => ("hot", :numbered(203))
+  else  => ("scalding", :numbered(170))
+}
+
+fn is_satisfied(liking: Liking, heat: Int) -> Bool { climate(heat).0 == liking.name }
+
+fn check_header(screen: Screen, day: Game) {
+  (wood, tips) = (day.orders.wood, day.tips())
+  expect screen.text_at(27, 0, 53).split_text("   ").list() == [
+    "Hour {day.chart.size + 1} of 12",
+    "Wood {wood} → {day.orders.wood_left()}",
+    "Tips {tips} → {tips + day.forecast_tips()}",
+  ]
+}
+
+fn check_floor_plan(screen: Screen, day: Game) {
+  check_furnace(screen, day, :a, row: 4)
+  check_furnace(screen, day, :b, row: 11)
+
+  forecast = day.forecast()
+  for room in rooms {
+    ((left, top), heat) = (corners[room - 1], forecast.heats[room - 1])
+    expect screen.text_at(left + 2, top, 8) == "Room {room}"
+
+    var seated = List<Text>()
+    for at, bather in day.bathers {
+      face = if is_satisfied(bather.liking, heat) { "☺" } else { "☹" }
+      if forecast.seats[at] == room { seated.push("{face} {bather.name}".pad_end(10)) }
+    }
+
+    expect screen.text_at(left + 1, top + 1, 19) == seated.join("").trim()
+
+    (word, color) = climate(heat)
+    expect screen.text_at(left + 1, top + 2, 19).replace("≈", "").replace("┬", "").trim() == word
+    expect screen.style_at(left + 1, top + 2).color == color
+
+    check_dice(screen, room, top + 3, day.floor)
+    check_dice(screen, room, top + 4, forecast.floor)
+    check_shutter(screen, day, room)
+  }
+}
+
+fn check_furnace(screen: Screen, day: Game, furnace: Furnace, row: Int) {
+  slot = day.orders.jobs.find(:stoke(furnace))
+  expect screen.text_at(1, row, 5).to_int() == slot.map(at => Int(day.orders.roll[at]))
+  expect screen.text_at(1, row + 1, 5) == if slot is none { "" } else { "▲▲▲▲▲" }
+}
+
+fn check_dice(screen: Screen, room: Room, row: Int, dice: [Die]) {
+  left = corners[room - 1].0
+  pips = dice.filter(die => die.place == :under(room)).map(die => Int(die.pips))
+  expect screen.text_at(left + 6, row, 12).replace(" ", "") == pips.map(face => "{face}").join("")
+  expect screen.text_at(left + 18, row, 2).to_int() == pips.sum()
+}
+
+fn check_shutter(screen: Screen, day: Game, room: Room) {
+  ((left, top), shutter) = (corners[room - 1], day.shutters()[room - 1])
+  expect screen.text_at(left + 21, top + 3, 2) == if shutter == :east { "═▶" } else { "╡" }
+  expect screen.text_at(left, top, 21).contains("shut") == (shutter == :shut)
+
+  (column, arrow, bar) = if top == 1 { (left + 6, "║▼║", "╨") } else { (left + 12, "║▲║", "╥") }
+  expect screen.text_at(column, 7, 3) == if shutter == :across { arrow } else { bar }
+}
+
+fn check_screen(screen: Screen, state: App) {
+  if state.day.is_over() { return }
+  check_header(screen, state.day)
+  check_floor_plan(screen, state.day)
+}
+
+fn type_and_check(edit session: ui.Session, edit state: App, keys: Str) {
+  session.send_keys(keys)
+  page = session.render((edit provider) => with ui.View = edit provider { view.show(edit state) })
+  check_screen(Screen(page), state)
+}
+
+table Press | keys: Str {
+  furnace_a | "a"
+  furnace_b | "b"
+  shut      | "s"
+  across    | "c"
+  east      | "e"
+  wood      | "w"
+  undo      | "u"
+  left      | "\x1b[D"
+  right     | "\x1b[C"
+}
+
+test "whatever is typed, the screen shows the game as it stands" (
+  number: u64,
+  hours: [[Press; 6]; 12],
+) {
+  set_time_limit(120s)
+  var state = App.new(number), session = ui.Session.new((80, 24))
+  for presses in hours {
+    type_and_check(edit session, edit state, presses.map(press => press.keys).join(""))
+
+    // The dice that are left fetch wood, and the arrow skips the replay.
+    while not state.day.orders.is_complete() { state.assign(:fetch_wood) }
+    type_and_check(edit session, edit state, "\r{Press.right.keys}")
+  }
+
+  expect state.day.is_over()
+}
