@@ -3,9 +3,9 @@
 import extra/term_ui as ui
 import extra/tui { Color }
 import ./app { App }
-import ./bathers { Liking }
+import ./bathers { Bather, Liking }
 import ./game { Game }
-import ./hypocaust { Die, Furnace, Room, rooms }
+import ./hypocaust { Die, Furnace, Pips, Room, rooms }
 import ./screens { Screen }
 import ./view
 
@@ -80,10 +80,92 @@ fn check_shutter(screen: Screen, day: Game, room: Room) {
   expect screen.text_at(column, 7, 3) == if shutter == :across { arrow } else { bar }
 }
 
+// Where a die has its pips, on a grid of three by three that's numbered from 0 in reading order.
+table spots(pips: Pips) -> List<Int> {
+  1 => [4]
+  2 => [0, 8]
+  3 => [0, 4, 8]
+  4 => [0, 2, 6, 8]
+  5 => [0, 2, 4, 6, 8]
+  6 => [0, 2, 3, 5, 6, 8]
+}
+
+fn check_hand(screen: Screen, state: App) {
+  for slot, pips in state.day.orders.roll {
+    left = slot * 9
+    for spot in 0..9 {
+      expect screen.text_at(left + 2 + spot % 3 * 2, 15 + spot / 3, 2)
+        == if spots(pips).has(spot) { "●" } else { "" }
+    }
+
+    caption = "{screen.text_at(left, 19, 9)} {screen.text_at(left, 20, 9)}"
+    expect caption.trim() == match state.day.orders.jobs[slot] {
+      none => ""
+      some(:stoke(:a)) => "furnace A"
+      some(:stoke(:b)) => "furnace B"
+      some(:steer(shutter)) => "room {pips} {shutter.name}"
+      some(:fetch_wood) => "wood +{pips}"
+    }
+
+    expect screen.text_at(left, 18, 9).contains("▲") == (slot == state.selected)
+    if slot == state.selected {
+      help = screen.text_at(0, 22, 80)
+      expect help.starts_with("This {pips}:") and help.contains("room {pips} east")
+    }
+  }
+}
+
+table range_of(liking: Liking) -> Str {
+  :cool => "cool 1-3"
+  :warm => "warm 4-6"
+  :hot  => "hot 7-9"
+}
+
+// Joins a table's columns by single spaces.
+fn squeezed(line: Str) -> Text { line.words().list().join(" ") }
+
+fn prospect(bather: Bather, room: Room, heat: Int) -> Text {
+  walk = match bather.last_room() {
+    none => "in → {room}"
+    some(from) => if from == room { "{room}" } else { "{from} → {room}" }
+  }
+
+  tip = if is_satisfied(bather.liking, heat) {
+    "●".repeat(bather.liking.tip_for(heat))
+  } else if heat > bather.liking.ideal {
+    "ow!"
+  } else {
+    "brr"
+  }
+
+  "{bather.soaks.size + 1}/3 {walk} {heat} {tip}"
+}
+
+fn check_guest_list(screen: Screen, day: Game) {
+  forecast = day.forecast()
+  var lines = List<Text>()
+  for at, bather in day.bathers {
+    who = "{bather.name} {range_of(bather.liking)}"
+    if forecast.seats[at] is some(room) {
+      lines.push("{who} {prospect(bather, room, forecast.heats[room - 1])}")
+      expect lines.size <= 6  // Only those who are yet to come may be left off.
+    } else if bather.arrival_hour > day.hour() {
+      lines.push("{who} comes in hour {bather.arrival_hour}")
+    }
+  }
+
+  for line in 0..6 {
+    expect squeezed(screen.text_at(38, 15 + line, 42)) == (lines.get(line) else "")
+  }
+}
+
 fn check_screen(screen: Screen, state: App) {
   if state.day.is_over() { return }
   check_header(screen, state.day)
   check_floor_plan(screen, state.day)
+  check_hand(screen, state)
+  check_guest_list(screen, state.day)
+  expect screen.text_at(0, 21, 80) == state.notice
 }
 
 fn type_and_check(edit session: ui.Session, edit state: App, keys: Str) {
