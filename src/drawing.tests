@@ -159,8 +159,51 @@ fn check_guest_list(screen: Screen, day: Game) {
   }
 }
 
+// How many eighths of this row a bar fills.
+fn eighths_at(screen: Screen, column: Int, row: Int) -> Int {
+  blocks: [Str; 9] = ["", "▁▁", "▂▂", "▃▃", "▄▄", "▅▅", "▆▆", "▇▇", "██"]
+  drawn = screen.text_at(column, row, 2)
+  blocks.find(drawn) else panic("{drawn} isn't part of a bar")
+}
+
+fn check_chart(screen: Screen, day: Game) {
+  scale = (day.chart.flat_map(heats => copy heats[..]) + [9]).max() else panic("it has a 9")
+  for hour in 0..12 {
+    column = 7 + hour * 3
+    expect screen.text_at(column, 2, 2).to_int() == hour + 1
+    for room in rooms {
+      (top, heat) = (room * 3, day.chart[hour][room - 1])
+      expect screen.text_at(0, top + 2, 6) == "Room {room}"
+      expect screen.text_at(column, top + 2, 2).to_int() == heat
+
+      // A bar fills from the bottom, to its share of the scale in sixteenths, rounded up.
+      (upper, lower) = (eighths_at(screen, column, top), eighths_at(screen, column, top + 1))
+      expect upper == 0 or lower == 8
+      expect (upper + lower - 1) * scale < heat * 16 <= (upper + lower) * scale
+      if heat > 0 {
+        expect screen.style_at(column, top + 1).color == climate(heat).1
+      }
+    }
+  }
+}
+
+fn check_ledger(screen: Screen, day: Game) {
+  for at, bather in day.bathers {
+    felt = bather.soaks.map(soak => "{soak.heat}").join(" ")
+    expect squeezed(screen.text_at(47, 3 + at, 33))
+      == "{bather.name} {range_of(bather.liking)} {felt} {bather.tips()}"
+  }
+
+  expect screen.text_at(47, 16, 33).starts_with("{day.tips()} coin")
+}
+
 fn check_screen(screen: Screen, state: App) {
-  if state.day.is_over() { return }
+  if state.day.is_over() {
+    expect screen.text_at(27, 0, 53) == "The baths close on day {state.day_number}"
+    check_chart(screen, state.day)
+    return check_ledger(screen, state.day)
+  }
+
   check_header(screen, state.day)
   check_floor_plan(screen, state.day)
   check_hand(screen, state)
