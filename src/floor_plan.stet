@@ -129,26 +129,37 @@ pub fn draw_creeping(edit page: Frame, day: Game, percent: Int) {
   for furnace in Furnace.all { page.put(2, top_of(furnace.feeds) + now_row, "   ", faint) }
 
   (dice, shutters) = (day.dice_in_play(), day.shutters())
+  is_halfway = percent >= 50
+
+  // Ashes are drawn first, so that they can't hide a die that arrives in their place.
+  for index, die in dice {
+    (column, row) = position(dice, index)
+    if is_halfway and die.pips == 1 { page.put(column, row, " · ", faint) }
+  }
+
   var arrived = 0
   after = day.forecast().floor
   for index, die in dice {
     from = position(dice, index)
-    var to = copy from
+    var to = copy from, crowd = crowd_size(dice, index)
     if die.after_step(shutters) is not none {
       to = position(after, arrived)
+      if is_halfway { crowd = crowd_size(after, arrived) }
       arrived += 1
     } else if die.pips > 1 {
       to.0 = paint.page_columns  // It leaves by the chimney.
     }
 
     (column, row) = (between(from.0, to.0, percent), between(from.1, to.1, percent))
-    pips = if percent < 50 { die.pips } else { die.pips - 1 }
-    if pips > 0 {
-      page.put(column, row, " {pips} ", paint.ember(pips))
-    } else {
-      page.put(column, row, " · ", faint)
-    }
+    pips = if is_halfway { die.pips - 1 } else { die.pips }
+    (_, face) = die_slot(0, crowd, pips)
+    if pips > 0 { page.put(column, row, face, paint.ember(pips)) }
   }
+}
+
+// How many of the dice are in the same place as this one, counting itself.
+fn crowd_size(dice: [Die], index: Size) -> Size {
+  dice.count(other => other.place == dice[index].place)
 }
 
 // The column and row where this one of the dice rests.
@@ -158,7 +169,7 @@ fn position(dice: [Die], index: Size) -> (Int, Int) {
     :furnace(furnace) => (2, top_of(furnace.feeds) + now_row)
     :under(room) => {
       earlier = dice[..index].count(other => other.place == die.place)
-      (column, _) = die_slot(earlier, dice.count(other => other.place == die.place), die.pips)
+      (column, _) = die_slot(earlier, crowd_size(dice, index), die.pips)
       (left_of(room) + column, top_of(room) + now_row)
     }
   }

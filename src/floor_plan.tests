@@ -1,3 +1,6 @@
+import ./orders { Job }
+import ./screens { Screen }
+
 test "every die of a crowd is drawn, up to the ten that a room could hold" {
   count = each(1..=10)
   var page = Frame.new((80, 24))
@@ -5,4 +8,62 @@ test "every die of a crowd is drawn, up to the ten that a room could hold" {
 
   line = page.text().trim()
   expect line.ends_with(" {count * 5}") and line[..line.size - 2].count("5") == count
+}
+
+// The faces that are seen beneath each room, this far through the end of the hour.
+fn creeping_faces(day: Game, percent: Int) -> List<Text> {
+  var page = Frame.new((80, 24))
+  draw(edit page, day)
+  draw_creeping(edit page, day, percent)
+  screen = Screen(page)
+  rooms.map(room => {
+    screen.text_at(left_of(room) + 1, top_of(room) + now_row, 19).replace(" ", "").replace("·", "")
+  })
+}
+
+fn faces_of(dice: [Die]) -> List<Text> {
+  rooms.map(room => dice.filter(die => die.place == :under(room)).map(die => "{die.pips}").join(""))
+}
+
+// Gives the dice these jobs, or sends them for wood if that's refused, and ends the hour.
+fn watch_hour(edit day: Game, jobs: [Job; 4]) {
+  for slot, job in jobs {
+    day.assign(slot, job) catch _ {}
+  }
+
+  for slot in 0..4 {
+    if day.orders.jobs[slot] is none { day.assign(slot, :fetch_wood) }
+  }
+
+  expect creeping_faces(day, 0) == faces_of(day.floor)
+  last_seen = creeping_faces(day, 100)
+  day.end_hour()
+  expect last_seen == faces_of(day.floor)
+}
+
+test "creeping dice set out from where they were, and arrive where they'll be" (
+  number: u64,
+  hours: [[Job; 4]; 12],
+) {
+  set_time_limit(120s)
+  var day = Game.new(number)
+  for jobs in hours { watch_hour(edit day, jobs) }
+}
+
+test "a die that has gone out doesn't hide one that arrives in its place" {
+  var day = Game.new(0)
+  watch_hour(edit day, [:fetch_wood, :steer(:across), :fetch_wood, :fetch_wood])
+  for _ in 0..3 { watch_hour(edit day, [:fetch_wood; 4]) }
+}
+
+test "a crowd of creeping dice don't hide each other" {
+  // Day 9 begins with 1, 1, 2 and 5, so both furnaces can feed a shut room 1.
+  var day = Game.new(9)
+  watch_hour(edit day, [:fetch_wood, :steer(:shut), :steer(:across), :fetch_wood])
+  for _ in 0..4 {
+    watch_hour(edit day, [:fetch_wood, :fetch_wood, :stoke(:a), :stoke(:b)])
+  }
+
+  expect day.floor.count(die => die.place == :under(1)) == 7
+  watch_hour(edit day, [:fetch_wood; 4])
 }
