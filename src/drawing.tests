@@ -245,3 +245,15 @@ test "whatever is typed, the screen shows the game as it stands" (
 
   expect state.day.is_over()
 }
+
+// Random play seldom gets this hot. Day 9 begins with 1, 1, 2 and 5, so both furnaces can feed a
+// shut room 1.
+test "a scalding room is shown as it is, and stretches the chart's scale" {
+  var state = App.new(9), session = ui.Session.new((80, 24))
+  for keys in ["wscw"] + List.filled(4, "wwab") + List.filled(7, "wwww") {
+    type_and_check(edit session, edit state, keys)
+    type_and_check(edit session, edit state, "\r ")  // The space only skips the replay.
+  }
+
+  expect state.day.is_over() and state.day.chart[4][0] == 21
+}

@@ -156,3 +156,32 @@ test "whatever is typed, the sums on the screen add up and its forecast comes tr
     expect rows_labeled(type_keys(edit session, edit state, "\r{right}"), "now") == forecast
   }
 }
+
+test "a whole screen, with every kind of shutter and of bather" {
+  expect screen_after("scab\rswcw\rbwwa\rsabc").trim_end() == """
+    DICE UNDER THE BATHHOUSE   Hour 4 of 12   Wood 12 → 6   Tips 8 → 12
+             ╭─ Room 1 ─── shut ─╮  ╭─ Room 3 ──────────╮  ╭─ Room 5 ──────────╮
+    Furnace  │☺ Titus            │  │                   │  │                   │
+    ╭─ A ─╮  ├≈≈≈≈≈≈≈ hot ≈≈≈≈≈≈≈┤  ├┬┬┬┬┬┬┬┬┬┬┬┬┬┬┬┬┬┬┬┤  ├┬┬┬┬┬┬┬┬┬┬┬┬┬┬┬┬┬┬┬┤
+    │  5  │═▶│now   1   5       6│╡ │now   2   2       4│╡ │now               0│═▶≈
+    │▲▲▲▲▲│  │next  4   4       8│  │next              0│  │next              0│
+    ╰─────╯  ╰───────────────────╯  ╰───────────────────╯  ╰───────────────────╯
+                    ╨     ╥               ║▼║    ╥                ╨    ║▲║ ◀ way in
+             ╭─ Room 2 ──────────╮  ╭─ Room 4 ─── shut ─╮  ╭─ Room 6 ──────────╮
+    Furnace  │                   │  │☹ Livia   ☹ Julia  │  │                   │
+    ╭─ B ─╮  ├≈≈≈≈≈≈ warm ≈≈≈≈≈≈≈┤  ├≈≈≈≈≈≈ warm ≈≈≈≈≈≈≈┤  ├┬┬┬┬┬┬┬┬┬┬┬┬┬┬┬┬┬┬┬┤
+    │  6  │═▶│now   3           3│═▶│now               0│╡ │now               0│╡
+    │▲▲▲▲▲│  │next  5           5│  │next  1   1   2   4│  │next              0│
+    ╰─────╯  ╰───────────────────╯  ╰───────────────────╯  ╰───────────────────╯
+    ╭───────╮╭───────╮╭───────╮╭───────╮  Bather  likes     stay  room   heat  tip
+    │ ●   ● ││ ●   ● ││ ●   ● ││ ●   ● │  Livia   cool 1-3  3/3   2 → 4    4   ow!
+    │       ││   ●   ││ ●   ● ││ ●   ● │  Titus   hot  7-9  2/3   3 → 1    8   ●●●●
+    │ ●   ● ││ ●   ● ││ ●   ● ││ ●   ● │  Julia   hot  7-9  1/3  in → 4    4   brr
+    ╰───────╯╰───────╯╰───────╯╰── ▲ ──╯  Octavia warm 4-6  comes in hour 5
+     room 4   furnace  furnace  room 6    Felix   cool 1-3  comes in hour 5
+      shut       A        B     across    Flavia  cool 1-3  comes in hour 6
+
+    This 6: furnace a b   wood w   room 6 east e   across c   shut s   undo u
+    choose a die ← →   end the hour Enter   rules ?   quit q
+    """
+}
