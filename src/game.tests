@@ -30,6 +30,15 @@ test "a day's number fixes its dice" {
   expect Game.new(7).rolls == Game.new(7).rolls and Game.new(7).rolls != Game.new(8).rolls
 }
 
+// Players pass these numbers on, so a change to how a day is dealt shouldn't go unnoticed.
+test "day 7 is the day that it has always been" {
+  day = Game.new(7)
+  expect day.rolls.map(roll => roll.map(pips => "{pips}").join("")).join(" ")
+    == "2566 1166 1345 3466 1123 2245 1145 1123 3566 3566 2246 1455"
+  expect day.bathers.map(bather => bather.liking.name).join(" ")
+    == "cool warm hot cool hot warm hot warm cool cool hot warm"
+}
+
 test "a day can be finished with no fires at all" (number: u64) {
   var day = Game.new(number)
   for hour in 0..12 {

@@ -2,6 +2,8 @@
 import sockets { FakeSignals }
 import system { FakeEnv, FakeLog, FakeStdin, FakeStdout }
 import unix { FakeTerminal }
+import extra/tui
+import ./game { Game }
 
 with Env = FakeEnv.new(),
   Log = FakeLog.new(),
@@ -40,4 +42,46 @@ test "it says so if there's no terminal" {
 test "a day that isn't a number is refused before the screen is taken over" {
   Env.arguments = ["--day", "tuesday"]
   expect main() == 2 and not Stdout.out.contains("BATHHOUSE")
+}
+
+// Runs main, fetches wood all day, and returns the last screen that it drew.
+fn closing_screen() -> Text {
+  Stdout.out.clear()
+  Stdin.after(1s, "\r{"wwww\r".repeat(12)}")
+  Stdin.after(3s, "q")
+  expect main() == 0
+
+  // Leaving the terminal's alternate screen would wipe it.
+  (drawn, _) = Stdout.out.cut_bytes("\x1b[?1049l")
+  var pane = tui.Pane.new(80, 24, 0)
+  _ = pane.push(drawn)
+  pane.frame(0).text()
+}
+
+// Checks both the number in the heading and that the bathers are that day's.
+fn expect_day(screen: Str, number: u64) {
+  lines = screen.lines()
+  expect lines[0].ends_with("The baths close on day {number}")
+  for at, bather in Game.new(number).bathers { expect lines[3 + at].contains(bather.name) }
+}
+
+test "--day N plays day N" {
+  run_as_written()
+  number: u64 = each(0, 1, 7, 99_999, u64.max_value())
+  Env.arguments = ["--day", "{number}"]
+  expect_day(closing_screen(), number)
+}
+
+test "without --day, each run plays another day, and says which" {
+  run_as_written()
+  var numbers = Set<u64>()
+  for _ in 0..2 {
+    screen = closing_screen()
+    number = screen.lines()[0].words().last()?.to_u64() else panic("no day's number in {screen}")
+    expect 1 <= number <= 99_999
+    expect_day(screen, number)
+    numbers.add(number)
+  }
+
+  expect numbers.size == 2
 }
