@@ -41,10 +41,21 @@ test "u on an idle die takes back the latest one placed" {
   expect screen_after("u") == screen_after("")
 }
 
+test "u passes over a die that was sent back to the hand, and forgets the hour before" {
+  expect jobs_after("waau") == [:fetch_wood, none, none, none]
+  expect jobs_after("waauu") == [none; 4]
+  expect screen_after("wwww\ru") == screen_after("wwww\r")
+}
+
 test "Enter waits until every die has a job" {
   (state, screen) = play("www\r")
   expect state.day.hour() == 1 and screen.contains("Every die needs a job")
   expect screen_after("wwww\r").contains("Hour 2 of 12")
+}
+
+test "an early Enter selects an idle die, and the next key clears its notice" {
+  expect play("w{left}\r").0.selected == 1
+  expect screen_after("w{left}\r ") == screen_after("w")
 }
 
 test "a die isn't wasted on a shutter that's already set" {
@@ -59,6 +70,26 @@ test "a fire with no wood is refused, with the reason" {
 test "a small terminal is asked to grow, and no die is placed unseen" {
   (state, screen) = play("w", each((79, 24), (80, 23)))
   expect screen.contains("80 by 24") and state.day.orders.jobs == [none; 4]
+}
+
+test "a large terminal has the same page, in its middle" {
+  (page, large) = (screen_after("cwab"), play("cwab", (100, 30)).1)
+  for row, line in page.lines() {
+    expect large.lines()[row + 3] == "{" ".repeat(10)}{line}".trim_end()
+  }
+}
+
+test "a day outlasts a spell in a small terminal, where q doesn't ask" {
+  var state = App.new(1), session = ui.Session.new((80, 24))
+  before = type_keys(edit session, edit state, "wwww\ra")
+  session.resize((40, 10))
+  expect type_keys(edit session, edit state, "uwwww\r?").contains("80 by 24")
+  session.resize((80, 24))
+  expect render(edit session, edit state) == before
+
+  session.resize((40, 10))
+  _ = type_keys(edit session, edit state, "q")
+  expect session.has_quit()
 }
 
 // Keys that play out any day, and light both furnaces when there's the wood for it.
@@ -86,6 +117,19 @@ test "the chart stays until r replays the day or n begins another" {
   expect next.day_number != 1 and next.day.hour() == 1
 }
 
+test "n deals the day that it names, and r then replays that one" {
+  var state = App.new(1), session = ui.Session.new((80, 24))
+  _ = type_keys(edit session, edit state, "{whole_day()}n")
+  number = state.day_number
+  expect state.day == Game.new(number)
+  _ = type_keys(edit session, edit state, "{whole_day()}r")
+  expect state.day_number == number and state.day == Game.new(number)
+}
+
+test "n and r can't throw away a day that's being played" {
+  expect screen_after("wwww\ra{each("n", "r")}") == screen_after("wwww\ra")
+}
+
 fn has_quit_after(keys: Str) -> Bool {
   var state = App.new(1), session = ui.Session.new((80, 24))
   session.send_keys(keys)
@@ -99,9 +143,24 @@ test "q asks first, but only in the middle of a day" {
   expect screen_after("wwww\rqwn") == screen_after("wwww\r")
 }
 
+test "the question says how to answer it, and Escape stays" {
+  expect screen_after("wwww\rq").contains("This day won't be saved.\nquit y   stay n")
+  expect screen_after("wwww\rq\x1b") == screen_after("wwww\r")
+}
+
 test "the rules can be read at any time, and leave the day as it was" {
   expect screen_after("wwww?").contains("A room's heat is the sum")
-  expect screen_after("wwww?u\r") == screen_after("wwww")
+  expect screen_after("wwww?u{each("\r", "\x1b", " ", "?")}") == screen_after("wwww")
+}
+
+test "the rules give the numbers that the game plays by" {
+  rules = screen_after("?")
+  expect rules.contains("for 12 hours. Each hour, give 4 dice") and rules.contains("Burn 3 logs")
+  expect rules.contains("stay 3 hours. Each hour they walk up to 2\ndoors")
+  expect rules.contains("one of its 2 seats")
+  expect rules.contains("cool 1-3   tips 1 an hour, or 2 at exactly 2")
+  expect rules.contains("warm 4-6   tips 2 an hour, or 3 at exactly 5")
+  expect rules.contains("hot  7-9   tips 3 an hour, or 4 at exactly 8")
 }
 
 test "dice are seen to creep, and a key cuts that short without being lost" {
