@@ -192,6 +192,14 @@ fn check_ledger(screen: Screen, day: Game) {
     felt = bather.soaks.map(soak => "{soak.heat}").join(" ")
     expect squeezed(screen.text_at(47, 3 + at, 33))
       == "{bather.name} {range_of(bather.liking)} {felt} {bather.tips()}"
+
+    // A liking has the color of the floors that suit it, and so do just the hours that did.
+    color = climate(bather.liking.ideal).1
+    expect screen.style_at(55, 3 + at).color == color
+    for hour, soak in bather.soaks {
+      expect (screen.style_at(65 + hour * 3, 3 + at).color == color)
+        == is_satisfied(bather.liking, soak.heat)
+    }
   }
 
   expect screen.text_at(47, 16, 33).starts_with("{day.tips()} coin")

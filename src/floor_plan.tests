@@ -67,3 +67,12 @@ test "a crowd of creeping dice don't hide each other" {
   expect day.floor.count(die => die.place == :under(1)) == 7
   watch_hour(edit day, [:fetch_wood; 4])
 }
+
+test "a die that goes up the chimney leaves to the east" {
+  var day = Game.new(1), page = Frame.new((80, 24))
+  for _ in 0..2 { watch_hour(edit day, [:fetch_wood; 4]) }
+
+  // The 3 under room 5 has cooled to a 2, and has passed that room's east wall.
+  draw_creeping(edit page, day, 90)
+  expect Screen(page).text_at(76, 4, 4) == "2"
+}

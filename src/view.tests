@@ -108,6 +108,7 @@ test "the day ends with every room's heat at every hour, and each bather's tips"
   }
 
   expect state.day.tips() > 10 and screen.contains("{state.day.tips()} coins in tips")
+  expect state.day.tips() == 40 and screen.contains("Wood Carrier")
 }
 
 test "the chart stays until r replays the day or n begins another" {
@@ -141,6 +142,10 @@ test "q asks first, but only in the middle of a day" {
   expect has_quit_after("q") and has_quit_after("{whole_day()}q") and has_quit_after("wwww\rqy")
   expect not has_quit_after("wwww\rqq") and not has_quit_after("wwww\rqny")
   expect screen_after("wwww\rqwn") == screen_after("wwww\r")
+}
+
+test "q asks first in every hour from the second to the last" {
+  expect not has_quit_after("{"wwww\r".repeat(each(1..=11))}q")
 }
 
 test "the question says how to answer it, and Escape stays" {
