@@ -9,6 +9,9 @@ pub type Room = Int where 1 <= it <= 6
 
 pub const rooms: [Room; 6] = [1, 2, 3, 4, 5, 6]
 
+// Both the code and its claims go through this list, so a room that it lacked would escape both.
+claim every room: Room { rooms.has(room) }
+
 // Columns count from the furnaces in the west, and rows from the north.
 pub fn column_of(room: Room) -> Size { (room - 1) / 2 }
 pub fn row_of(room: Room) -> Size { (room - 1) % 2 }
