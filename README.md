@@ -39,11 +39,22 @@ No single die can make a room hot, so pool them with the shutters. The day ends 
 
 ## What's proved
 - A room's heat is the sum of the dice beneath it.
-- In a round, each die takes one step the way its shutter points and loses one pip. None is counted twice, and none is lost unless it goes out or up the chimney.
-- Each bather who is in the baths takes a room that's nearest their liking, among those within two doors that have a seat left. No room gets more than two.
-- The forecast uses the shutters as your dice have set them. The hour ends with just the dice, heats and seats that it gave, and those heats are what's recorded for the chart.
-- An hour's fires never burn more wood than it began with, and no furnace or shutter has two dice.
-- An hour earns a tip if, and only if, its heat is in the bather's range.
+- In a round, each die takes one step the way its shutter points and loses one pip. The dice afterward are the dice before, one for one, apart from those that go out or up the chimney.
+- A job goes to the selected die. The other dice keep theirs, unless one had the same furnace or shutter, and that one goes back to the hand. Taking a die back changes no other.
+- A job is refused only if it's a fire that lacks the wood, or would leave a shutter as the hour began. An hour's fires never burn more wood than it began with, and no furnace or shutter has two dice.
+- The furnaces send just the dice that you put in them. Each fire takes 3 logs, and each pip sent for wood adds one.
+- Each bather takes the room nearest their liking, among those within two doors of their last that have a seat left. A tie goes to the shorter walk, and then to the lower number. No room gets more than two.
+- A day begins with twelve bathers to come. Each gets a seat in the hour that they're due and the next two, and in no other.
+- Each hour tips what the table above says, for the heat that the chart records in the bather's room. The day's total is the sum of those tips.
+- The forecast uses the furnaces and shutters as your dice have set them. The hour ends with just the dice, heats, seats, wood and tips that it gave, and those heats are what's recorded for the chart. The shutters stay as they were set.
+- You can't get stuck. A die can always fetch wood, and any of the 12 hours can be ended once every die has a job, but not before. Neither giving a job nor ending an hour can panic or loop forever.
+
+The proofs stop at the game's state. They say nothing about which key does what, or about what's drawn.
 
 ## What's only tested
-Whole days are played against a separate model of the rules. That covers which dice the furnaces send, the count of wood, when bathers come and go, where they walk from, how they break ties, the size of each tip and the total, and that a day can be finished. The keys and everything on the screen, including the forecast and the chart as they're drawn, are also only tested. Indexes and arithmetic that the compiler can't prove safe are checked as the game runs.
+- **The screen.** Generated days are played by key, and the header, floor plan, hand, guest list, closing chart and ledger are each compared with the game behind them (src/drawing.tests). One screen is compared whole. The animation's first and last frames are checked on generated days, and the frames between by two examples. Of the colors, only those of the floors, the chart's bars and the ledger's likings and heats are checked.
+- **The keys,** including which die the arrows select and which `u` takes back, and quitting, resizing and putting the terminal back.
+- **How a day is dealt:** its dice, its bathers' names and likings, the wood, embers and shutters at dawn, and that `--day N` plays day N.
+- **The balance,** by scripted players of different skill.
+
+Whole days are also played against a separate model of the rules, as a check on the claims themselves. Indexes and arithmetic that aren't proved safe, as in the drawing, are checked as the game runs.
