@@ -118,6 +118,11 @@ test "the chart stays until r replays the day or n begins another" {
   expect next.day_number != 1 and next.day.hour() == 1
 }
 
+test "a key that's pressed while the last dice creep doesn't lose the chart" {
+  expect screen_after("{whole_day()}{each("r", "n")}") == screen_after(whole_day())
+  expect not has_quit_after("{whole_day()}q")
+}
+
 test "n deals the day that it names, and r then replays that one" {
   var state = App.new(1), session = ui.Session.new((80, 24))
   _ = type_keys(edit session, edit state, "{whole_day()}n")
