@@ -123,6 +123,23 @@ test "a key that's pressed while the last dice creep doesn't lose the chart" {
   expect not has_quit_after("{whole_day()}q")
 }
 
+test "a day ends with its chart, whichever key is pressed at whatever point of the last replay" {
+  var finished = App.new(1)
+  while not finished.day.is_over() {
+    for _ in 0..4 { finished.assign(:fetch_wood) }
+    finished.end_hour()
+  }
+
+  finished.advance_replay(each(0, 50, 100))
+  for byte in 0..128 {
+    var state = copy finished, session = ui.Session.new((80, 24))
+    screen = type_keys(edit session, edit state, "{Char(u8(byte))}")
+    is_ctrl_c = byte == 3
+    expect session.has_quit() == is_ctrl_c and state.day == finished.day
+    expect is_ctrl_c or screen.contains("coins in tips")
+  }
+}
+
 test "n deals the day that it names, and r then replays that one" {
   var state = App.new(1), session = ui.Session.new((80, 24))
   _ = type_keys(edit session, edit state, "{whole_day()}n")
