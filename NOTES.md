@@ -26,5 +26,5 @@
 - Bathers are drawn, and floors are colored, as the forecast has them.
 - The chart's bars share one scale, which goes up to 9, or to the day's greatest heat if that's more.
 - The closing title changes at 30, 45, 60 and 75 coins. From the chart, `r` replays the day and `n` deals another.
-- Any key skips the animation at the end of an hour, and still does its usual job.
+- Any key skips the animation at the end of an hour, and still does its usual job. After the last hour it only brings up the chart, though Ctrl-C still quits.
 - `q` asks first from the second hour until the day ends, unless the terminal is too small to show the game. Such a terminal takes no other key.

@@ -45,9 +45,12 @@ pub fn show(edit state: App) {
 }
 
 fn handle_keys(edit state: App) {
-  ui.intercept_keys(_ => {
+  // A key that skips the day's last replay does nothing else, or it could leave the chart before
+  // that had been seen. Ctrl-C and Ctrl-Z still get through.
+  ui.intercept_keys(event => {
+    is_chart_unseen = state.day.is_over() and state.replay is not none
     state.dismiss()
-    false
+    is_chart_unseen and event is :key(_, :plain)
   })
 
   match state.mode {

@@ -95,6 +95,9 @@ test "a day outlasts a spell in a small terminal, where q doesn't ask" {
 // Keys that play out any day, and light both furnaces when there's the wood for it.
 fn whole_day() -> Text { "{left}a{left}{left}bwwww\r".repeat(12) }
 
+// The space skips the last replay, so that the next key is the chart's.
+fn to_the_chart() -> Text { "{whole_day()} " }
+
 test "the day ends with every room's heat at every hour, and each bather's tips" {
   (state, screen) = play(whole_day())
   for room in 1..=6 {
@@ -113,8 +116,8 @@ test "the day ends with every room's heat at every hour, and each bather's tips"
 
 test "the chart stays until r replays the day or n begins another" {
   expect screen_after("{whole_day()}wwww\r") == screen_after(whole_day())
-  expect screen_after("{whole_day()}r") == screen_after("")
-  next = play("{whole_day()}n").0
+  expect screen_after("{to_the_chart()}r") == screen_after("")
+  next = play("{to_the_chart()}n").0
   expect next.day_number != 1 and next.day.hour() == 1
 }
 
@@ -142,10 +145,10 @@ test "a day ends with its chart, whichever key is pressed at whatever point of t
 
 test "n deals the day that it names, and r then replays that one" {
   var state = App.new(1), session = ui.Session.new((80, 24))
-  _ = type_keys(edit session, edit state, "{whole_day()}n")
+  _ = type_keys(edit session, edit state, "{to_the_chart()}n")
   number = state.day_number
   expect state.day == Game.new(number)
-  _ = type_keys(edit session, edit state, "{whole_day()}r")
+  _ = type_keys(edit session, edit state, "{to_the_chart()}r")
   expect state.day_number == number and state.day == Game.new(number)
 }
 
@@ -161,7 +164,7 @@ fn has_quit_after(keys: Str) -> Bool {
 }
 
 test "q asks first, but only in the middle of a day" {
-  expect has_quit_after("q") and has_quit_after("{whole_day()}q") and has_quit_after("wwww\rqy")
+  expect has_quit_after("q") and has_quit_after("{to_the_chart()}q") and has_quit_after("wwww\rqy")
   expect not has_quit_after("wwww\rqq") and not has_quit_after("wwww\rqny")
   expect screen_after("wwww\rqwn") == screen_after("wwww\r")
 }
