@@ -208,6 +208,16 @@ test "dice are seen to creep, and a key cuts that short without being lost" {
   expect state.day.orders.jobs == [:fetch_wood, none, none, none]
 }
 
+test "a replay doesn't offer jobs for a die that has been spent" {
+  var state = App.new(1), session = ui.Session.new((80, 24))
+  session.send_keys("wwww\r")
+  screen = render(edit session, edit state)
+
+  // The first die was a 3, and is now a 1.
+  expect type_keys(edit session, edit state, "s").contains("Room 1 ─── shut")
+  expect not screen.contains("This 3:")
+}
+
 // The dice and the sum that each room shows after this label, read from the screen alone.
 fn rows_labeled(screen: Str, label: Str) -> List<(List<Int>, Int)> {
   var rows = List<(List<Int>, Int)>()
