@@ -218,6 +218,32 @@ test "a replay doesn't offer jobs for a die that has been spent" {
   expect not screen.contains("This 3:")
 }
 
+type Ticks = Int where 0 <= it <= 30
+
+test "however soon a key follows Enter, a die that the screen offers is the one that it places" (
+  number: u64,
+  pauses: [Ticks; 3],
+) {
+  set_time_limit(120s)
+  var state = App.new(number), session = ui.Session.new((80, 24))
+  _ = type_keys(edit session, edit state, "w")
+  for ticks in pauses {
+    session.send_keys("www\r")
+    var screen = render(edit session, edit state)
+    for _ in 0..ticks {
+      session.advance(replay_tick)
+      screen = render(edit session, edit state)
+    }
+
+    _ = type_keys(edit session, edit state, "w")
+    if screen.contains("Hour {state.day.hour()} of") {
+      expect screen.contains("This {state.day.orders.logs_fetched()}:") and screen.contains(" ▲ ")
+    } else {
+      expect not screen.contains("This ") and not screen.contains(" ▲ ")
+    }
+  }
+}
+
 // The dice and the sum that each room shows after this label, read from the screen alone.
 fn rows_labeled(screen: Str, label: Str) -> List<(List<Int>, Int)> {
   var rows = List<(List<Int>, Int)>()
