@@ -16,7 +16,7 @@ table face(pips: Pips) -> [Str; 3] {
   6 => ["●   ●", "●   ●", "●   ●"]
 }
 
-pub fn draw(edit page: Frame, orders: Orders, selected: Slot) {
+pub fn draw(edit page: Frame, orders: Orders, selected: Slot?) {
   for slot in 0..hand_size {
     (left, pips, job) = (slot * die_width, orders.roll[slot], orders.jobs[slot])
     ink = if job is none { Style { ..paint.ember(pips), reverse: false } } else { faint }

@@ -7,7 +7,7 @@ import ./floor_plan
 import ./game { Game, hours_in_day }
 import ./guest_list
 import ./hand
-import ./orders { Job }
+import ./orders { Job, Slot }
 import ./paint { page_columns, page_rows }
 import ./rules_page
 
@@ -109,12 +109,14 @@ fn page_for(state: App) -> Frame {
     rules_page.draw(edit page)
     paint.labeled(edit page, 0, page_rows - 1, [("to the furnaces", "Enter"), ("quit", "q")])
   } else if state.replay is some(replay) {
-    draw_play(edit page, state, replay.before)
+    draw_hour(edit page, replay.before, selected: none)
     floor_plan.draw_creeping(edit page, replay.before, replay.percent)
+    paint.labeled(edit page, 0, page_rows - 1, [("skip", "any key")])
   } else if state.day.is_over() {
     draw_evening(edit page, state)
   } else {
-    draw_play(edit page, state, state.day)
+    draw_hour(edit page, state.day, state.selected)
+    draw_footer(edit page, state)
   }
 
   page
@@ -130,25 +132,24 @@ fn draw_evening(edit page: Frame, state: App) {
   ])
 }
 
-fn draw_play(edit page: Frame, state: App, day: Game) {
+fn draw_hour(edit page: Frame, day: Game, selected: Slot?) {
   paint.labeled(edit page, 27, 0, [
     ("Hour", "{day.hour()} of {hours_in_day}"),
     ("Wood", "{day.orders.wood} → {day.orders.wood_left()}"),
     ("Tips", "{day.tips()} → {day.tips() + day.forecast_tips()}"),
   ])
   floor_plan.draw(edit page, day)
-  hand.draw(edit page, day.orders, state.selected)
+  hand.draw(edit page, day.orders, selected)
   guest_list.draw(edit page, day)
-  draw_footer(edit page, state, day)
 }
 
-fn draw_footer(edit page: Frame, state: App, day: Game) {
+fn draw_footer(edit page: Frame, state: App) {
   if state.mode == :confirming_quit {
     page.put(0, page_rows - 2, "Leave the fires? This day won't be saved.", paint.warning)
     return paint.labeled(edit page, 0, page_rows - 1, [("quit", "y"), ("stay", "n")])
   }
 
-  pips = day.orders.roll[state.selected]
+  pips = state.day.orders.roll[state.selected]
   page.put(0, page_rows - 3, state.notice, paint.warning)
   paint.labeled(edit page, 0, page_rows - 2, [
     ("This {pips}: furnace", "a b"),
