@@ -76,3 +76,16 @@ test "a die that goes up the chimney leaves to the east" {
   draw_creeping(edit page, day, 90)
   expect Screen(page).text_at(76, 4, 4) == "2"
 }
+
+test "two dice that go up the chimney together are both seen to leave" {
+  // Two sixes are pooled under room 1, and then let go.
+  var day = Game.new(7), page = Frame.new((80, 24))
+  watch_hour(edit day, [:fetch_wood, :fetch_wood, :fetch_wood, :stoke(:a)])
+  watch_hour(edit day, [:steer(:shut), :fetch_wood, :fetch_wood, :stoke(:a)])
+  watch_hour(edit day, [:steer(:east), :fetch_wood, :fetch_wood, :fetch_wood])
+  watch_hour(edit day, [:fetch_wood; 4])
+  expect faces_of(day.floor) == ["", "", "", "", "23", ""]
+
+  draw_creeping(edit page, day, 70)
+  expect page.text().words().list() == ["1", "2"]
+}
