@@ -1,7 +1,7 @@
 // Draws the bathhouse: its furnaces, its rooms, and the channels between them.
 import extra/tui { Frame, Style }
 import ./game { Forecast, Game }
-import ./hypocaust { Die, Furnace, Room, Shutter, column_of, row_of, rooms }
+import ./hypocaust { Die, Furnace, Room, Shutter, Shutters, column_of, row_of, rooms }
 import ./paint { bold, faint, fire }
 
 const furnace_width = 7
@@ -121,14 +121,13 @@ fn draw_shutter(edit page: Frame, room: Room, shutter: Shutter) {
 }
 
 // Draws over `draw`'s picture, with the dice this far through the step that ends the hour.
-pub fn draw_creeping(edit page: Frame, day: Game, percent: Int) {
+pub fn draw_creeping(edit page: Frame, dice: [Die], shutters: Shutters, percent: Int) {
   for room in rooms {
     page.put(left_of(room) + 1, top_of(room) + now_row, " ".repeat(room_width - 2), faint)
   }
 
   for furnace in Furnace.all { page.put(2, top_of(furnace.feeds) + now_row, "   ", faint) }
 
-  (dice, shutters) = (day.dice_in_play(), day.shutters())
   is_halfway = percent >= 50
 
   // Ashes are drawn first, so that they can't hide a die that arrives in their place.
@@ -138,7 +137,7 @@ pub fn draw_creeping(edit page: Frame, day: Game, percent: Int) {
   }
 
   var arrived = 0
-  after = day.forecast().floor
+  after = hypocaust.creep(dice, shutters)
   for index, die in dice {
     from = position(dice, index)
     var to = copy from, crowd = crowd_size(dice, index)

@@ -14,7 +14,7 @@ test "every die of a crowd is drawn, up to the ten that a room could hold" {
 fn creeping_faces(day: Game, percent: Int) -> List<Text> {
   var page = Frame.new((80, 24))
   draw(edit page, day)
-  draw_creeping(edit page, day, percent)
+  draw_creeping(edit page, day.dice_in_play(), day.shutters(), percent)
   screen = Screen(page)
   rooms.map(room => {
     screen.text_at(left_of(room) + 1, top_of(room) + now_row, 19).replace(" ", "").replace("·", "")
@@ -73,7 +73,7 @@ test "a die that goes up the chimney leaves to the east" {
   for _ in 0..2 { watch_hour(edit day, [:fetch_wood; 4]) }
 
   // The 3 under room 5 has cooled to a 2, and has passed that room's east wall.
-  draw_creeping(edit page, day, 90)
+  draw_creeping(edit page, day.dice_in_play(), day.shutters(), 90)
   expect Screen(page).text_at(76, 4, 4) == "2"
 }
 
@@ -86,6 +86,25 @@ test "two dice that go up the chimney together are both seen to leave" {
   watch_hour(edit day, [:fetch_wood; 4])
   expect faces_of(day.floor) == ["", "", "", "", "23", ""]
 
-  draw_creeping(edit page, day, 70)
+  draw_creeping(edit page, day.dice_in_play(), day.shutters(), 70)
   expect page.text().words().list() == ["1", "2"]
+}
+
+// A 1 goes out where it lies.
+type MovingPips = Int where 2 <= it <= 6
+type Crowd = Int where 1 <= it <= 10
+
+test "dice that set out together stay in sight and in order, in every frame" (
+  room: Room,
+  shutters: Shutters,
+  pips: [MovingPips; 10],
+  count: Crowd,
+) {
+  dice = pips[..count].map(face => Die { pips: face, place: :under(room) })
+  for percent in 0..=100 {
+    var page = Frame.new((100, 24))  // This is wide enough to follow them up the chimney.
+    draw_creeping(edit page, dice, shutters, percent)
+    lost = if percent < 50 { 0 } else { 1 }
+    expect page.text().words().list().join("") == dice.map(die => "{die.pips - lost}").join("")
+  }
 }

@@ -109,8 +109,9 @@ fn page_for(state: App) -> Frame {
     rules_page.draw(edit page)
     paint.labeled(edit page, 0, page_rows - 1, [("to the furnaces", "Enter"), ("quit", "q")])
   } else if state.replay is some(replay) {
-    draw_hour(edit page, replay.before, selected: none)
-    floor_plan.draw_creeping(edit page, replay.before, replay.percent)
+    day = replay.before
+    draw_hour(edit page, day, selected: none)
+    floor_plan.draw_creeping(edit page, day.dice_in_play(), day.shutters(), replay.percent)
     paint.labeled(edit page, 0, page_rows - 1, [("skip", "any key")])
   } else if state.day.is_over() {
     draw_evening(edit page, state)
