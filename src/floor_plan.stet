@@ -23,6 +23,9 @@ const dice_indent = 6
 fn left_of(room: Room) -> Int { furnace_width + gap + column_of(room) * (room_width + gap) }
 fn top_of(room: Room) -> Int { 1 + row_of(room) * (room_height + 1) }
 
+// How far east a die goes when it leaves by the chimney. It takes a room's first off the page.
+const chimney_distance = paint.page_columns - (left_of(5) + dice_indent)
+
 pub fn draw(edit page: Frame, day: Game) {
   forecast = day.forecast()
   for furnace in Furnace.all { draw_furnace(edit page, furnace, day.dice_in_play()) }
@@ -146,7 +149,7 @@ pub fn draw_creeping(edit page: Frame, dice: [Die], shutters: Shutters, percent:
       if is_halfway { crowd = crowd_size(after, arrived) }
       arrived += 1
     } else if die.pips > 1 {
-      to.0 = paint.page_columns  // It leaves by the chimney.
+      to.0 += chimney_distance
     }
 
     (column, row) = (between(from.0, to.0, percent), between(from.1, to.1, percent))
