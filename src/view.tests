@@ -35,8 +35,10 @@ test "each key gives the selected die its job, and moves on to an idle one" {
   expect jobs_after("w{right}w{left}{each("u", "\x7f")}") == [:fetch_wood, none, none, none]
 }
 
-test "Backspace takes a die back, whichever of its two codes the terminal sends" {
+test "a key works whichever of its two codes the terminal sends" {
   expect jobs_after("ww{each("\x7f", "\x08")}") == [:fetch_wood, none, none, none]
+  expect jobs_after("{each(left, "\x1bOD")}w") == [none, none, none, :fetch_wood]
+  expect jobs_after("{each(right, "\x1bOC")}w") == [none, :fetch_wood, none, none]
 }
 
 test "u on an idle die takes back the latest one placed" {
