@@ -92,7 +92,11 @@ fn handle_play_keys(edit state: App) {
     if ui.is_pressed(:char(key)) { state.assign(job) }
   }
 
-  if is_any_pressed([:char('u'), :backspace]) { state.take_back() }
+  // Some terminals send Backspace as Ctrl-H.
+  if is_any_pressed([:char('u'), :backspace]) or ui.is_pressed(:char('h'), mods: :ctrl) {
+    state.take_back()
+  }
+
   if ui.is_pressed(:enter) { state.end_hour() }
 }
 
