@@ -158,6 +158,11 @@ test "n deals the day that it names, and r then replays that one" {
   expect state.day_number == number and state.day == Game.new(number)
 }
 
+test "n doesn't deal the day that has just been played" {
+  Random.below.answer_next(0)
+  expect play("{to_the_chart()}n").0.day_number != 1
+}
+
 test "n and r can't throw away a day that's being played" {
   expect screen_after("wwww\ra{each("n", "r")}") == screen_after("wwww\ra")
 }
