@@ -24,6 +24,12 @@ pub fn any_day() -> u64 { u64(1 + Random.below(99_999)) }
 
 pub fn App.new(day_number: u64) -> App { App { day_number, day: Game.new(day_number) } }
 
+pub fn App.deal_another_day(edit self) {
+  claim @day_number != old @day_number and @day.chart.is_empty()
+
+  self = App.new(any_day())
+}
+
 pub fn App.has_progress_to_lose(self) -> Bool { @day.hour() > 1 and not @day.is_over() }
 
 // Any key does this first, so the player never has to wait for a replay.

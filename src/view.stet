@@ -102,7 +102,7 @@ fn handle_play_keys(edit state: App) {
 
 // Enter does nothing here, so pressing it once too often can't lose the chart.
 fn handle_evening_keys(edit state: App) {
-  if ui.is_pressed(:char('n')) { state = App.new(app.any_day()) }
+  if ui.is_pressed(:char('n')) { state.deal_another_day() }
   if ui.is_pressed(:char('r')) { state = App.new(state.day_number) }
 }
 
