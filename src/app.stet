@@ -27,7 +27,9 @@ pub fn App.new(day_number: u64) -> App { App { day_number, day: Game.new(day_num
 pub fn App.deal_another_day(edit self) {
   claim @day_number != old @day_number and @day.chart.is_empty()
 
-  self = App.new(any_day())
+  var number = any_day()
+  while number == @day_number { number = any_day() }
+  self = App.new(number)
 }
 
 pub fn App.has_progress_to_lose(self) -> Bool { @day.hour() > 1 and not @day.is_over() }
