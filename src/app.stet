@@ -1,23 +1,25 @@
 // The state of the interface, and what the player can do to it.
-import ./game { Game }
-import ./orders { Job, Slot, hand_size, is_assigned, lacks_wood, logs_per_fire }
+import ./game { Game, differs_only_in_orders }
+import ./orders { Job, Slot, hand_size, is_assigned, is_taken_back, lacks_wood, logs_per_fire }
 
 pub type Mode = playing | reading_rules | confirming_quit
 
 // The hour that has just ended, which is shown for a moment while its dice move.
 pub data Replay { before: Game, percent: Int = 0 }
 
-pub data App {
-  day_number: u64,
-  day: Game,
-  mode: Mode = :playing,
-  selected: Slot = 0,
+// Other modules can change the day only by the methods below, so their claims cover every key.
+pub type App {
+  pub readonly day_number: u64,
+  pub readonly day: Game,
+  pub mode: Mode = :playing,
+  pub readonly selected: Slot = 0,
   // The dice that were given jobs this hour, with the latest last.
-  assigned: List<Slot> = [],
+  pub readonly assigned: List<Slot> = [],
   // Why the last key was refused.
-  notice: Text = "",
-  replay: Replay? = none,
+  pub readonly notice: Text = "",
+  pub readonly replay: Replay? = none,
 }
+  claim every slot in 0..hand_size { @day.orders.jobs[slot] is none or @assigned.has(slot) }
 
 // A day whose number is short enough to pass on to a friend.
 pub fn any_day() -> u64 { u64(1 + Random.below(99_999)) }
@@ -66,7 +68,8 @@ pub fn App.assign(edit self, job: Job) {
       and (@day.orders.is_complete() or @day.orders.jobs[@selected] is none)
   }
 
-  claim @day.chart == old @day.chart
+  claim @day.orders.roll == before.roll and @day.orders.wood == before.wood
+  claim differs_only_in_orders(old @day, @day)
 
   room = @day.orders.roll[@selected]
   if job is :steer(shutter) and @day.old_shutters[room - 1] == shutter {
@@ -94,6 +97,14 @@ fn App.select_idle_die(edit self) {
 
 // Takes back the selected die or, if that has no job, the one that was placed last.
 pub fn App.take_back(edit self) {
+  claim is_taken_back(old @day.orders, @day.orders, @selected)
+  claim differs_only_in_orders(old @day, @day)
+
+  // If any die has a job then one comes back, and it's the selected one if that has a job.
+  spec jobs = old @day.orders.jobs
+  claim jobs == [none; 4] or jobs[@selected] is not none
+  claim if jobs[old @selected] is not none { @selected == old @selected }
+
   if @day.orders.jobs[@selected] is none {
     @selected = @assigned.last_where(slot => @day.orders.jobs[slot] is not none) else return
   }

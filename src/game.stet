@@ -107,18 +107,22 @@ pub fn Game.tips(self) -> Int {
   @bathers.sum(bather => bather.tips())
 }
 
+pub spec fn differs_only_in_orders(before: Game, after: Game) -> Bool {
+  identical(after, Game { ..before, orders: after.orders })
+}
+
 pub fn Game.assign(edit self, slot: Slot, job: Job) {
   claim fails == lacks_wood(old @orders, slot, job)
   claim if succeeds { is_assigned(old @orders, @orders, slot, job) } else { @orders == old @orders }
   claim @orders.roll == old @orders.roll and @orders.wood == old @orders.wood
-  claim identical(self, Game { ..old self, orders: @orders })
+  claim differs_only_in_orders(old self, self)
 
   @orders.assign(slot, job)
 }
 
 pub fn Game.take_back(edit self, slot: Slot) {
   claim is_taken_back(old @orders, @orders, slot)
-  claim identical(self, Game { ..old self, orders: @orders })
+  claim differs_only_in_orders(old self, self)
 
   @orders.take_back(slot)
 }

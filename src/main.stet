@@ -37,7 +37,8 @@ fn run_on_screen(edit state: App) -> ui.Ending {
 
 fn main() -> u8 {
   options = cli.read<Options>("bathhouse") catch e { return cli.report(e) }
-  var state = App { ..App.new(options.day else app.any_day()), mode: :reading_rules }
+  var state = App.new(options.day else app.any_day())
+  state.mode = :reading_rules
   ending = run_on_screen(edit state) catch e {
     return io.report(1, "bathhouse: can't use the terminal: {e}")
   }
