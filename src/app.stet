@@ -112,6 +112,15 @@ pub fn App.take_back(edit self) {
   @day.take_back(@selected)
 }
 
+// The day as Game.end_hour leaves it, so that all of its claims carry over.
+spec fn after_hour(day: Game) -> Game {
+  require not day.is_over() and day.orders.is_complete()
+
+  var after = copy day
+  after.end_hour()
+  after
+}
+
 pub fn App.end_hour(edit self) {
   claim never panics
   claim terminates
@@ -119,6 +128,7 @@ pub fn App.end_hour(edit self) {
   // An hour ends if, and only if, there's one left and every die has a job.
   claim if (old @day.chart).size < 12 and not (old @day.orders.jobs).has(none) {
     @day.chart == old @day.chart + [(old @day).forecast().heats]
+      and identical(@day, after_hour(old @day))
   } else {
     identical(@day, old @day)
   }

@@ -134,6 +134,9 @@ pub fn Game.dice_in_play(self) -> List<Die> { @floor + @orders.furnace_dice() }
 pub fn Game.forecast(self) -> Forecast {
   claim result.floor
     == hypocaust.creep(@floor + @orders.furnace_dice(), @orders.steer(@old_shutters))
+
+  // Those are the dice and the shutters that the floor plan is given to draw.
+  claim result.floor == hypocaust.creep(@dice_in_play(), @shutters())
   claim every room in hypocaust.rooms {
     result.heats[room - 1] == hypocaust.heat(result.floor, room)
   }
