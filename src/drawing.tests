@@ -22,6 +22,9 @@ table climate(heat: Int) -> (Str, Color) {
 
 fn is_satisfied(liking: Liking, heat: Int) -> Bool { climate(heat).0 == liking.name }
 
+// A liking has the color of the floors that suit it.
+fn color_of(liking: Liking) -> Color { climate(liking.ideal).1 }
+
 fn check_header(screen: Screen, day: Game) {
   (wood, tips) = (day.orders.wood, day.tips())
   expect screen.text_at(27, 0, 53).split_text("   ").list() == [
@@ -43,7 +46,9 @@ fn check_floor_plan(screen: Screen, day: Game) {
     var seated = List<Text>()
     for at, bather in day.bathers {
       face = if is_satisfied(bather.liking, heat) { "☺" } else { "☹" }
-      if forecast.seats[at] == room { seated.push("{face} {bather.name}".pad_end(10)) }
+      if forecast.seats[at] != room { continue }
+      expect screen.style_at(left + 1 + seated.size * 10, top + 1).color == color_of(bather.liking)
+      seated.push("{face} {bather.name}".pad_end(10))
     }
 
     expect screen.text_at(left + 1, top + 1, 19) == seated.join("").trim()
@@ -147,7 +152,10 @@ fn check_guest_list(screen: Screen, day: Game) {
   for at, bather in day.bathers {
     who = "{bather.name} {range_of(bather.liking)}"
     if forecast.seats[at] is some(room) {
-      lines.push("{who} {prospect(bather, room, forecast.heats[room - 1])}")
+      (row, heat) = (15 + lines.size, forecast.heats[room - 1])
+      expect screen.style_at(46, row).color == color_of(bather.liking)
+      expect screen.style_at(71, row).color == climate(heat).1
+      lines.push("{who} {prospect(bather, room, heat)}")
       expect lines.size <= 6  // Only those who are yet to come may be left off.
     } else if bather.arrival_hour > day.hour() {
       lines.push("{who} comes in hour {bather.arrival_hour}")
@@ -193,8 +201,8 @@ fn check_ledger(screen: Screen, day: Game) {
     expect squeezed(screen.text_at(47, 3 + at, 33))
       == "{bather.name} {range_of(bather.liking)} {felt} {bather.tips()}"
 
-    // A liking has the color of the floors that suit it, and so do just the hours that did.
-    color = climate(bather.liking.ideal).1
+    // Just the hours that suited them have their liking's color.
+    color = color_of(bather.liking)
     expect screen.style_at(55, 3 + at).color == color
     for hour, soak in bather.soaks {
       expect (screen.style_at(65 + hour * 3, 3 + at).color == color)
