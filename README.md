@@ -17,7 +17,7 @@ A day has 12 hours, and each is a round. You roll four dice, and give each one a
 
 | Key | What it does |
 |-|-|
-| `a` `b` | Puts the die in that furnace, which burns 3 logs. A furnace takes one die an hour. |
+| `a` `b` | Puts the die in that furnace, which burns 3 logs. A furnace takes a 2 or more, and one die an hour. |
 | `e` `c` `s` | Sets the shutter of **the room whose number the die shows** to east, across or shut. It stays that way until another die turns it. |
 | `w` | Fetches a log for each pip, to burn from the next hour on. |
 | `←` `→` | Chooses a die. |
@@ -41,7 +41,7 @@ No single die can make a room hot, so pool them with the shutters. The day ends 
 - A room's heat is the sum of the dice beneath it.
 - In a round, each die takes one step the way its shutter points and loses one pip. The dice afterward are the dice before, one for one, apart from those that go out or up the chimney.
 - A job goes to the selected die. The other dice keep theirs, unless one had the same furnace or shutter, and that one goes back to the hand. If any die has a job, one can be taken back, and it's the selected one if that has a job. That changes no other die. Giving a job or taking one back changes nothing else in the day.
-- A job is refused only if it's a fire that lacks the wood, or would leave a shutter as the hour began. An hour's fires never burn more wood than it began with, and no furnace or shutter has two dice.
+- A job is refused only if it puts a 1 in a furnace, is a fire that lacks the wood, or would leave a shutter as the hour began. An hour's fires never burn more wood than it began with, and no furnace or shutter has two dice.
 - The furnaces send just the dice that you put in them. Each fire takes 3 logs, and each pip sent for wood adds one.
 - Each bather takes the room nearest their liking, among those within two doors of their last that have a seat left. A tie goes to the shorter walk, and then to the lower number. No room gets more than two.
 - A day begins with twelve bathers to come. Each gets a seat in the hour that they're due and the next two, and in no other.

@@ -1,6 +1,9 @@
 // The state of the interface, and what the player can do to it.
 import ./game { Game, differs_only_in_orders }
-import ./orders { Job, Slot, hand_size, is_assigned, is_taken_back, lacks_wood, logs_per_fire }
+import ./orders {
+  Job, Refusal, Slot, hand_size, is_assigned, is_taken_back, lacks_wood, logs_per_fire,
+  min_fire_pips, stokes_with_a_one,
+}
 
 pub type Mode = playing | reading_rules | confirming_quit
 
@@ -57,11 +60,12 @@ pub fn App.assign(edit self, job: Job) {
   claim never panics
   claim terminates
 
-  // The selected die gets the job, unless that needs more wood or leaves a shutter as it began.
+  // The selected die gets the job, unless that puts a 1 in a furnace, needs more wood or leaves a
+  // shutter as it began.
   spec before = old @day.orders
   spec slot = old @selected
   spec is_wasted = job == :steer((old @day.old_shutters)[before.roll[slot] - 1])
-  claim if is_wasted or lacks_wood(before, slot, job) {
+  claim if is_wasted or stokes_with_a_one(before, slot, job) or lacks_wood(before, slot, job) {
     @day.orders == before and @selected == slot and not @notice.is_empty()
   } else {
     is_assigned(before, @day.orders, slot, job)
@@ -76,12 +80,18 @@ pub fn App.assign(edit self, job: Job) {
     return @notice.add("Room {room}'s shutter was already set that way when the hour began.")
   }
 
-  @day.assign(@selected, job) catch _ {
-    return @notice.add("A fire needs {logs_per_fire} logs. What you fetch comes back next hour.")
-  }
+  @day.assign(@selected, job) catch refusal { return @notice.add(notice_for(refusal)) }
 
   @assigned.push(@selected)
   @select_idle_die()
+}
+
+fn notice_for(refusal: Refusal) -> Text {
+  match refusal {
+    :would_go_out =>
+      "A 1 would go out before it reached a room. A furnace takes a {min_fire_pips} or more."
+    :not_enough_wood => "A fire needs {logs_per_fire} logs. What you fetch comes back next hour."
+  }
 }
 
 // Moves on to the next die that has no job, if there is one.

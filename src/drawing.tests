@@ -116,6 +116,7 @@ fn check_hand(screen: Screen, state: App) {
     if slot == state.selected {
       help = screen.text_at(0, 22, 80)
       expect help.starts_with("This {pips}:") and help.contains("room {pips} east")
+      expect help.contains("furnace a b") == (pips != 1)
     }
   }
 }

@@ -2,7 +2,9 @@
 import random
 import ./bathers { Bather, Liking, Soak, choose_rooms, listed_tip, tips_due }
 import ./hypocaust { Die, Heats, Room, Shutters }
-import ./orders { Job, Orders, Roll, Slot, is_assigned, is_taken_back, lacks_wood }
+import ./orders {
+  Job, Orders, Roll, Slot, is_assigned, is_taken_back, lacks_wood, stokes_with_a_one,
+}
 
 pub const hours_in_day = 12
 const wood_at_dawn = 6
@@ -112,7 +114,7 @@ pub spec fn differs_only_in_orders(before: Game, after: Game) -> Bool {
 }
 
 pub fn Game.assign(edit self, slot: Slot, job: Job) {
-  claim fails == lacks_wood(old @orders, slot, job)
+  claim fails == (stokes_with_a_one(old @orders, slot, job) or lacks_wood(old @orders, slot, job))
   claim if succeeds { is_assigned(old @orders, @orders, slot, job) } else { @orders == old @orders }
   claim @orders.roll == old @orders.roll and @orders.wood == old @orders.wood
   claim differs_only_in_orders(old self, self)

@@ -19,6 +19,13 @@ const neighbors: List<List<Int>> = [[5, 6], [2, 3], [1, 4], [1, 4, 5], [2, 3, 6]
 
 fn Model.heats(self) -> List<Int> { @pips[1..].map(dice => dice.sum()) }
 
+// A furnace takes a 2 or more, and each furnace that's lit needs 3 logs.
+fn Model.accepts(self, roll: [Int], jobs: [Job?], slot: Slot, job: Job) -> Bool {
+  :stoke(furnace) = job else return true
+  other_fire = jobs.find(:stoke(if furnace == :a { :b } else { :a }))
+  roll[slot] >= 2 and @wood >= if other_fire is none or other_fire == slot { 3 } else { 6 }
+}
+
 fn Model.play_hour(edit self, roll: [Int], jobs: [Job?]) {
   var next = List.filled(7, List<Int>()), fetched = 0
   for slot, pips in roll {
@@ -93,7 +100,13 @@ test "a day, and each forecast in it, agrees with the model" (number: u64, hours
     roll = day.orders.roll.map(pips => Int(pips))
     for move in moves {
       if move.job is some(job) {
-        day.assign(move.slot, job) catch _ {}
+        if model.accepts(roll, day.orders.jobs, move.slot, job) {
+          day.assign(move.slot, job)
+        } else {
+          before = copy day
+          expect day.assign(move.slot, job) fails _
+          expect day == before
+        }
       } else {
         day.take_back(move.slot)
       }

@@ -4,6 +4,9 @@ import ./hypocaust { Die, Furnace, Pips, Shutter, Shutters }
 pub const hand_size = 4
 pub const logs_per_fire = 3
 
+// The step out of the furnace costs a pip, so a 1 would go out before it reached a room.
+pub const min_fire_pips = 2
+
 // A position in the hand.
 pub type Slot = Int where 0 <= it < hand_size
 pub type Roll = [Pips; hand_size]
@@ -18,6 +21,7 @@ pub type Orders {
   pub readonly jobs: [Job?; hand_size] = [none; hand_size],
 }
   claim 3 * @jobs.count(job => job is some(:stoke(_))) <= @wood
+  claim every slot in 0..hand_size { @jobs[slot] is not some(:stoke(_)) or @roll[slot] >= 2 }
 
   // A furnace takes one die, and so does a shutter.
   claim every i in 0..hand_size {
@@ -29,9 +33,11 @@ pub type Orders {
     }
   }
 
-pub type NotEnoughWood {}
+pub type Refusal = would_go_out | not_enough_wood
 
 pub fn Orders.new(roll: Roll, wood: Size) -> Orders { Orders { roll, wood } }
+
+pub fn can_stoke(pips: Pips) -> Bool { pips >= min_fire_pips }
 
 pub fn logs_burned(jobs: [Job?; hand_size]) -> Int {
   logs_per_fire * jobs.count(job => job is some(:stoke(_)))
@@ -52,6 +58,10 @@ pub spec fn is_assigned(before: Orders, after: Orders, slot: Slot, job: Job) -> 
   }
 }
 
+pub spec fn stokes_with_a_one(orders: Orders, slot: Slot, job: Job) -> Bool {
+  job is :stoke(_) and orders.roll[slot] == 1
+}
+
 // A fire needs 3 logs, or 6 if another die is in the other furnace.
 pub spec fn lacks_wood(orders: Orders, slot: Slot, job: Job) -> Bool {
   is_second_fire = any other in 0..hand_size {
@@ -65,9 +75,13 @@ pub spec fn lacks_wood(orders: Orders, slot: Slot, job: Job) -> Bool {
 // goes back to the hand.
 pub fn Orders.assign(edit self, slot: Slot, job: Job) {
   claim if succeeds { is_assigned(old self, self, slot, job) } else { @jobs == old @jobs }
-  claim fails == lacks_wood(old self, slot, job)
-  claim if job is not :stoke(_) or logs_burned(old @jobs) + logs_per_fire <= @wood { succeeds }
+  claim fails == (stokes_with_a_one(old self, slot, job) or lacks_wood(old self, slot, job))
+  claim (fails :would_go_out) == stokes_with_a_one(old self, slot, job)
+  claim if job is not :stoke(_) { succeeds }
+  claim if @roll[slot] >= 2 and logs_burned(old @jobs) + logs_per_fire <= @wood { succeeds }
   claim @roll == old @roll and @wood == old @wood
+
+  if job is :stoke(_) and not can_stoke(@roll[slot]) { fail Refusal.would_go_out }
 
   var jobs = @jobs
   for other in 0..hand_size {
@@ -75,7 +89,7 @@ pub fn Orders.assign(edit self, slot: Slot, job: Job) {
   }
 
   jobs[slot] = job
-  if logs_burned(jobs) > @wood { fail NotEnoughWood {} }
+  if logs_burned(jobs) > @wood { fail Refusal.not_enough_wood }
   @jobs = jobs
 }
 

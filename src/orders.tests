@@ -13,7 +13,13 @@ test "fires burn three logs each, and fetching brings one for each pip" {
 test "wood can't be burned in the hour that it's fetched" {
   var orders = Orders.new([6, 5, 4, 1], 2)
   orders.assign(0, :fetch_wood)
-  expect orders.assign(1, :stoke(:a)) fails NotEnoughWood {}
+  expect orders.assign(1, :stoke(:a)) fails :not_enough_wood
+}
+
+test "a furnace refuses a 1, for that reason even if wood is short too" {
+  var orders = Orders.new([6, 5, 4, 1], each(0, 2, 3, 6))
+  expect orders.assign(3, :stoke(each(Furnace.all))) fails :would_go_out
+  expect orders.jobs == [none; 4]
 }
 
 test "the last three logs follow a die to the other furnace, or pass to the die that replaces it" {

@@ -2,7 +2,7 @@
 import extra/tui { Frame }
 import ./bathers { Liking, doors_per_hour, hours_per_visit, seats_per_room }
 import ./game { hours_in_day }
-import ./orders { hand_size, logs_per_fire }
+import ./orders { hand_size, logs_per_fire, min_fire_pips }
 import ./paint { bold, faint, plain }
 
 pub fn draw(edit page: Frame) {
@@ -17,7 +17,7 @@ pub fn draw(edit page: Frame) {
     4,
     "a b",
     "Furnace",
-    "Burn {logs_per_fire} logs to send the die under room 1 (A) or room 2 (B).",
+    "Takes a {min_fire_pips} or more. Burn {logs_per_fire} logs to heat room 1 (A) or 2 (B).",
   )
   draw_job(edit page, 5, "w", "Wood", "Fetch a log for each pip, to burn from next hour on.")
   draw_job(edit page, 6, "e c s", "Shutter", "A 3 turns room 3's, and so on: east, across or shut.")

@@ -7,7 +7,8 @@ import ./floor_plan
 import ./game { Game, hours_in_day }
 import ./guest_list
 import ./hand
-import ./orders { Job, Slot }
+import ./hypocaust { Pips }
+import ./orders { Job, Slot, can_stoke }
 import ./paint { page_columns, page_rows }
 import ./rules_page
 
@@ -154,20 +155,27 @@ fn draw_footer(edit page: Frame, state: App) {
     return paint.labeled(edit page, 0, page_rows - 1, [("quit", "y"), ("stay", "n")])
   }
 
-  pips = state.day.orders.roll[state.selected]
   page.put(0, page_rows - 3, state.notice, paint.warning)
-  paint.labeled(edit page, 0, page_rows - 2, [
-    ("This {pips}: furnace", "a b"),
-    ("wood", "w"),
-    ("room {pips} east", "e"),
-    ("across", "c"),
-    ("shut", "s"),
-    ("undo", "u"),
-  ])
+  draw_jobs_on_offer(edit page, state.day.orders.roll[state.selected])
   paint.labeled(edit page, 0, page_rows - 1, [
     ("choose a die", "← →"),
     ("end the hour", "Enter"),
     ("rules", "?"),
     ("quit", "q"),
   ])
+}
+
+fn draw_jobs_on_offer(edit page: Frame, pips: Pips) {
+  var offers: List<(Text, Text)> = [
+    ("wood", "w"),
+    ("room {pips} east", "e"),
+    ("across", "c"),
+    ("shut", "s"),
+    ("undo", "u"),
+  ]
+  if can_stoke(pips) { offers.insert(0, ("furnace", "a b")) }
+
+  lead = "This {pips}: "
+  page.put(0, page_rows - 2, lead, paint.faint)
+  paint.labeled(edit page, lead.size, page_rows - 2, offers)
 }

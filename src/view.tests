@@ -1,4 +1,5 @@
-// A Session runs the view with no terminal. Day 1 begins with the dice 3, 4, 4 and 5.
+// A Session runs the view with no terminal. Day 1 begins with the dice 3, 4, 4 and 5, and day 2
+// with 1, 2, 5 and 5.
 
 const left = "\x1b[D"
 const right = "\x1b[C"
@@ -19,9 +20,9 @@ fn type_keys(edit session: ui.Session, edit state: App, keys: Str) -> Text {
   screen
 }
 
-// Returns the state and the screen after these keys are typed on day 1.
-fn play(keys: Str, size: (Int, Int) = (80, 24)) -> (App, Text) {
-  var state = App.new(1), session = ui.Session.new(size)
+// Returns the state and the screen after these keys are typed on a fresh day.
+fn play(keys: Str, size: (Int, Int) = (80, 24), day: u64 = 1) -> (App, Text) {
+  var state = App.new(day), session = ui.Session.new(size)
   screen = type_keys(edit session, edit state, keys)
   (state, screen)
 }
@@ -70,7 +71,53 @@ test "a die isn't wasted on a shutter that's already set" {
 }
 
 test "a fire with no wood is refused, with the reason" {
-  expect screen_after("csab\ra").contains("A fire needs 3 logs")
+  expect screen_after("csab\r{left}a").contains("A fire needs 3 logs")
+}
+
+const going_out_notice = "A 1 would go out before it reached a room."
+
+// The forecast heats of rooms 1 to 6. The screen has the odd rooms above the even ones.
+fn next_heats(screen: Str) -> List<Int> {
+  rows = rows_labeled(screen, "next")
+  [0, 3, 1, 4, 2, 5].map(at => rows[at].1)
+}
+
+test "a furnace refuses a 1, with the reason, and the 1 stays selected" {
+  (state, screen) = play(each("a", "b", "ab"), day: 2)
+  expect screen.contains(going_out_notice) and screen.contains("Wood 6 → 6")
+  expect state.day == Game.new(2) and state.selected == 0
+}
+
+test "a 1 can still fetch wood, and a furnace takes a 2" {
+  (state, screen) = play("abwa", day: 2)
+  expect state.day.orders.jobs == [:fetch_wood, :stoke(:a), none, none]
+  expect screen.contains("Wood 6 → 4") and next_heats(screen)[0] == 1
+}
+
+test "a refused 1 leaves the die that's in the furnace there" {
+  (state, screen) = play("{right}{right}a{right}a", day: 2)
+  expect screen.contains(going_out_notice) and state.selected == 0
+  expect state.day.orders.jobs == [none, none, :stoke(:a), none]
+  expect screen.contains("Wood 6 → 3") and next_heats(screen)[0] == 4
+}
+
+test "a refused 1 keeps the job that it had" {
+  (state, screen) = play("s{left}b", day: 2)
+  expect screen.contains(going_out_notice) and state.selected == 0
+  expect state.day.orders.jobs == [:steer(:shut), none, none, none]
+  expect screen.contains("Wood 6 → 6") and next_heats(screen)[0] == 4
+}
+
+test "a 1 gets its own notice even if wood is short too" {
+  // Day 7's second hour begins with a 1.
+  screen = play("ssab\ra", day: 7).1
+  expect screen.contains("Wood 0 → 0") and screen.contains(going_out_notice)
+  expect not screen.contains("A fire needs")
+}
+
+test "a 1 is offered every job but the furnaces" {
+  expect play("", day: 2).1.lines()[22]
+    == "This 1: wood w   room 1 east e   across c   shut s   undo u"
 }
 
 test "a small terminal is asked to grow, and no die is placed unseen" {
@@ -87,7 +134,7 @@ test "a large terminal has the same page, in its middle" {
 
 test "a day outlasts a spell in a small terminal, where q doesn't ask" {
   var state = App.new(1), session = ui.Session.new((80, 24))
-  before = type_keys(edit session, edit state, "wwww\ra")
+  before = type_keys(edit session, edit state, "wwww\r{left}a")
   session.resize((40, 10))
   expect type_keys(edit session, edit state, "uwwww\r?").contains("80 by 24")
   session.resize((80, 24))
@@ -164,7 +211,7 @@ test "n doesn't deal the day that has just been played" {
 }
 
 test "n and r can't throw away a day that's being played" {
-  expect screen_after("wwww\ra{each("n", "r")}") == screen_after("wwww\ra")
+  expect screen_after("wwww\r{left}a{each("n", "r")}") == screen_after("wwww\r{left}a")
 }
 
 fn has_quit_after(keys: Str) -> Bool {
@@ -197,6 +244,7 @@ test "the rules can be read at any time, and leave the day as it was" {
 test "the rules give the numbers that the game plays by" {
   rules = screen_after("?")
   expect rules.contains("for 12 hours. Each hour, give 4 dice") and rules.contains("Burn 3 logs")
+  expect rules.contains("Takes a 2 or more. Burn 3 logs to heat room 1 (A) or 2 (B).")
   expect rules.contains("stay 3 hours. Each hour they walk up to 2\ndoors")
   expect rules.contains("one of its 2 seats")
   expect rules.contains("cool 1-3   tips 1 an hour, or 2 at exactly 2")
