@@ -45,6 +45,12 @@ pub fn App.dismiss(edit self) {
   @replay = none
 }
 
+// A replay waits while the terminal is too small, and would hide the question once that grew.
+pub fn App.ask_before_quitting(edit self) {
+  @dismiss()
+  @mode = :confirming_quit
+}
+
 pub fn App.advance_replay(edit self, percent: Int) {
   edit replay = @replay else return
   replay.percent += percent

@@ -21,6 +21,8 @@ const job_keys: [(Char, Job); 6] = [
   ('s', :steer(:shut)),
 ]
 
+const quit_question = "Leave the fires? This day won't be saved."
+
 const replay_tick = 30ms
 const replay_percent_per_tick = 5
 
@@ -28,10 +30,8 @@ const replay_percent_per_tick = 5
 pub fn show(edit state: App) {
   ui.with_size((columns, rows) => {
     if columns < page_columns or rows < page_rows {
-      ui.text(
-        "The baths need a terminal of {page_columns} by {page_rows}. Enlarge this one, or press q to quit."
-      )
-      if ui.is_pressed(:char('q')) { ui.quit() }
+      handle_quit_keys(edit state)
+      show_in_small_terminal(state)
     } else {
       handle_keys(edit state)
       if state.replay is not none and ui.every("replay", replay_tick) {
@@ -43,6 +43,17 @@ pub fn show(edit state: App) {
       })
     }
   })
+}
+
+fn show_in_small_terminal(state: App) {
+  if state.mode == :confirming_quit {
+    ui.text(quit_question, paint.warning)
+    ui.text("quit y   stay n")
+  } else {
+    ui.text(
+      "The baths need a terminal of {page_columns} by {page_rows}. Enlarge this one, or press q to quit."
+    )
+  }
 }
 
 fn handle_keys(edit state: App) {
@@ -58,10 +69,7 @@ fn handle_keys(edit state: App) {
     :reading_rules => if is_any_pressed([:enter, :escape, :char(' '), :char('?')]) {
       state.mode = :playing
     }
-    :confirming_quit => {
-      if ui.is_pressed(:char('y')) { ui.quit() }
-      if is_any_pressed([:escape, :char('n')]) { state.mode = :playing }
-    }
+    :confirming_quit => {}
     :playing => {
       if ui.is_pressed(:char('?')) { state.mode = :reading_rules }
       if state.day.is_over() {
@@ -72,9 +80,19 @@ fn handle_keys(edit state: App) {
     }
   }
 
+  handle_quit_keys(edit state)
+}
+
+// These are the only keys that work in a terminal of any size.
+fn handle_quit_keys(edit state: App) {
+  if state.mode == :confirming_quit {
+    if ui.is_pressed(:char('y')) { ui.quit() }
+    if is_any_pressed([:escape, :char('n')]) { state.mode = :playing }
+  }
+
   // q is next to two of the keys that place dice, so it doesn't throw a day away by itself.
   if ui.is_pressed(:char('q')) {
-    if state.has_progress_to_lose() { state.mode = :confirming_quit } else { ui.quit() }
+    if state.has_progress_to_lose() { state.ask_before_quitting() } else { ui.quit() }
   }
 }
 

@@ -132,17 +132,13 @@ test "a large terminal has the same page, in its middle" {
   }
 }
 
-test "a day outlasts a spell in a small terminal, where q doesn't ask" {
+test "a day outlasts a spell in a small terminal" {
   var state = App.new(1), session = ui.Session.new((80, 24))
   before = type_keys(edit session, edit state, "wwww\r{left}a")
   session.resize((40, 10))
   expect type_keys(edit session, edit state, "uwwww\r?").contains("80 by 24")
   session.resize((80, 24))
   expect render(edit session, edit state) == before
-
-  session.resize((40, 10))
-  _ = type_keys(edit session, edit state, "q")
-  expect session.has_quit()
 }
 
 // Keys that play out any day, and light both furnaces when there's the wood for it.
@@ -234,6 +230,88 @@ test "q asks first in every hour from the second to the last" {
 test "the question says how to answer it, and Escape stays" {
   expect screen_after("wwww\rq").contains("This day won't be saved.\nquit y   stay n")
   expect screen_after("wwww\rq\x1b") == screen_after("wwww\r")
+}
+
+// Whether all of the question and its answers can be read, however they're wrapped.
+fn is_asking(screen: Str) -> Bool {
+  screen.words()
+    .list()
+    .join(" ")
+    .contains("Leave the fires? This day won't be saved. quit y stay n")
+}
+
+// Returns the first screen at the new size, without waiting for a replay.
+fn resize(edit session: ui.Session, edit state: App, size: (Int, Int)) -> Text {
+  session.resize(size)
+  render(edit session, edit state)
+}
+
+// Types the keys without waiting for a replay, which wouldn't end in a small terminal.
+fn press(edit session: ui.Session, edit state: App, keys: Str) -> Text {
+  session.send_keys(keys)
+  render(edit session, edit state)
+}
+
+// Types the keys on day 1 at full size, and then resizes the terminal at once.
+fn resized_after(keys: Str, size: (Int, Int)) -> (ui.Session, App) {
+  var state = App.new(1), session = ui.Session.new((80, 24))
+  _ = press(edit session, edit state, keys)
+  _ = resize(edit session, edit state, size)
+  (session, state)
+}
+
+test "q asks in a small terminal, and after staying no key plays unseen" {
+  var (session, state) = resized_after("wwww\r", (30, 6))
+  expect is_asking(press(edit session, edit state, "q"))
+  expect is_asking(press(edit session, edit state, "qw\r?"))
+  expect press(edit session, edit state, each("n", "\x1b")).contains("Enlarge")
+  _ = press(edit session, edit state, "wy")
+
+  screen = resize(edit session, edit state, (80, 24))
+  expect screen.contains("Hour 2 of 12   Wood 22 → 22") and state.day.orders.jobs == [none; 4]
+  expect not session.has_quit()
+}
+
+test "q asks in a small terminal from the second hour to the last, and otherwise quits" {
+  hours_ended = each(0..=12)
+  var (session, state) =
+    resized_after("{"wwww\r".repeat(hours_ended)}{each("", "w", " ?")}", (60, 20))
+  should_ask = 1 <= hours_ended <= 11
+  expect is_asking(press(edit session, edit state, "q")) == should_ask
+  expect session.has_quit() != should_ask
+}
+
+test "an open question can be read and answered after the terminal shrinks or grows" {
+  sizes = [(80, 24), (60, 20), (30, 6)]
+  var (session, state) = resized_after("wwww\r", each(sizes))
+  expect is_asking(press(edit session, edit state, "q"))
+  expect is_asking(resize(edit session, edit state, each(sizes)))
+
+  answer = each("y", "n", "\x1b")
+  screen = press(edit session, edit state, answer)
+  expect session.has_quit() == (answer == "y")
+  expect session.has_quit() or not is_asking(screen)
+}
+
+test "the question can be read whole at every size down to 30 by 6" {
+  var (session, state) = resized_after("wwww\rq", (30, 6))
+  for columns in 30..=81 {
+    for rows in 6..=25 {
+      expect is_asking(resize(edit session, edit state, (columns, rows)))
+    }
+  }
+}
+
+test "q doesn't quit even where there's no room for the question" {
+  var (session, state) = resized_after("wwww\r", each((0, 0), (1, 1), (200, 1), (1, 200)))
+  _ = press(edit session, edit state, "qq")
+  expect not session.has_quit() and is_asking(resize(edit session, edit state, (80, 24)))
+}
+
+test "Ctrl-C quits a small terminal at once, even if the question is open" {
+  var (session, state) = resized_after("wwww\r{each("", "q")}", (30, 6))
+  _ = press(edit session, edit state, "\x03")
+  expect session.has_quit()
 }
 
 test "the rules can be read at any time, and leave the day as it was" {
