@@ -5,7 +5,7 @@ A dice placement game for the terminal. Each die is a load of heat that travels 
     tmp/main            # a new day
     tmp/main --day 1    # a day's number always gives the same dice and bathers
 
-It needs a terminal of 80 by 24 or more, and saves nothing.
+It needs a terminal of 80 by 24 or more, and saves nothing. In a smaller one the game waits, and you can only quit.
 
 ## How to play
 
@@ -23,7 +23,9 @@ A day has 12 hours, and each is a round. You roll four dice, and give each one a
 | `←` `→` | Chooses a die. |
 | `u` or Backspace | Takes a die back. |
 | Enter | Ends the hour. |
-| `?` `q` | Shows the rules, or quits. |
+| `?` `q` | Shows the rules, or quits. From the second hour until the day ends, `q` asks first. |
+
+Capital letters work too.
 
 When the hour ends, every die in a furnace or under a floor takes one step and loses a pip. A shut room keeps its dice, but they still cool. A room's heat is the sum of the dice beneath it: `now` shows them as they are, and `next` is the forecast, which changes as you place dice.
 

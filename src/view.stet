@@ -86,14 +86,19 @@ fn handle_keys(edit state: App) {
 // These are the only keys that work in a terminal of any size.
 fn handle_quit_keys(edit state: App) {
   if state.mode == :confirming_quit {
-    if ui.is_pressed(:char('y')) { ui.quit() }
-    if is_any_pressed([:escape, :char('n')]) { state.mode = :playing }
+    if is_letter_pressed('y') { ui.quit() }
+    if is_letter_pressed('n') or ui.is_pressed(:escape) { state.mode = :playing }
   }
 
   // q is next to two of the keys that place dice, so it doesn't throw a day away by itself.
-  if ui.is_pressed(:char('q')) {
+  if is_letter_pressed('q') {
     if state.has_progress_to_lose() { state.ask_before_quitting() } else { ui.quit() }
   }
+}
+
+// A capital letter does just what its small letter does.
+fn is_letter_pressed(small: Char) -> Bool {
+  is_any_pressed([:char(small), :char(small.upper_ascii())])
 }
 
 fn is_any_pressed(keys: [tui.Key]) -> Bool {
@@ -108,11 +113,11 @@ fn handle_play_keys(edit state: App) {
   if ui.is_pressed(:left) { state.move_selection(-1) }
   if ui.is_pressed(:right) { state.move_selection(1) }
   for (key, job) in job_keys {
-    if ui.is_pressed(:char(key)) { state.assign(job) }
+    if is_letter_pressed(key) { state.assign(job) }
   }
 
   // Some terminals send Backspace as Ctrl-H.
-  if is_any_pressed([:char('u'), :backspace]) or ui.is_pressed(:char('h'), mods: :ctrl) {
+  if is_letter_pressed('u') or ui.is_pressed(:backspace) or ui.is_pressed(:char('h'), mods: :ctrl) {
     state.take_back()
   }
 
@@ -121,8 +126,8 @@ fn handle_play_keys(edit state: App) {
 
 // Enter does nothing here, so pressing it once too often can't lose the chart.
 fn handle_evening_keys(edit state: App) {
-  if ui.is_pressed(:char('n')) { state.deal_another_day() }
-  if ui.is_pressed(:char('r')) { state = App.new(state.day_number) }
+  if is_letter_pressed('n') { state.deal_another_day() }
+  if is_letter_pressed('r') { state = App.new(state.day_number) }
 }
 
 fn page_for(state: App) -> Frame {

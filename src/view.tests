@@ -1,5 +1,6 @@
 // A Session runs the view with no terminal. Day 1 begins with the dice 3, 4, 4 and 5, and day 2
 // with 1, 2, 5 and 5.
+import clock { FakeRandom }
 
 const left = "\x1b[D"
 const right = "\x1b[C"
@@ -312,6 +313,39 @@ test "Ctrl-C quits a small terminal at once, even if the question is open" {
   var (session, state) = resized_after("wwww\r{each("", "q")}", (30, 6))
   _ = press(edit session, edit state, "\x03")
   expect session.has_quit()
+}
+
+test "capital letters place dice and take them back" {
+  screen = screen_after("SWBA")
+  expect screen == screen_after("swba")
+  expect screen.contains("Wood 6 → 4") and next_heats(screen) == [4, 3, 4, 2, 0, 0]
+
+  undone = screen_after("SWBAU")
+  expect undone.contains("Wood 6 → 7") and next_heats(undone)[0] == 0
+}
+
+test "Q asks, and Y answers after the terminal has shrunk" {
+  expect is_asking(screen_after("wwww\rQ"))
+  var (session, state) = resized_after("wwww\rQ", (60, 20))
+  expect is_asking(render(edit session, edit state)) and not session.has_quit()
+  _ = press(edit session, edit state, "Y")
+  expect session.has_quit()
+}
+
+// The state and the screen after one key, and whether it quit.
+fn outcome(take state: App, size: (Int, Int), key: Char) -> (App, Text, Bool) {
+  var session = ui.Session.new(size)
+  screen = with Random = FakeRandom.new() { press(edit session, edit state, "{key}") }
+  (state, screen, session.has_quit())
+}
+
+test "on every screen, each capital letter does just what its small letter does" {
+  keys = each("w", "?", "wwww\r", "wwww\r ", "wwww\r?", "wwww\rq", whole_day(), to_the_chart())
+  size = each((80, 24), (30, 6))
+  state = resized_after(keys, size).1
+  for letter in "abcdefghijklmnopqrstuvwxyz".chars {
+    expect outcome(state, size, letter.upper_ascii()) == outcome(state, size, letter)
+  }
 }
 
 test "the rules can be read at any time, and leave the day as it was" {
