@@ -29,6 +29,6 @@
 - The closing title changes at 30, 45, 60 and 75 coins. From the chart, `r` replays the day and `n` deals another.
 - Any key skips the animation at the end of an hour, and still does its usual job. After the last hour it only brings up the chart, though Ctrl-C still quits.
 - `q` asks first only from the second hour until the day ends. `y` quits, and `n` or Escape stays. Staying goes back to the game, even if `q` was pressed on the rules. Ctrl-C always quits at once.
-- A terminal that's too small to show the game takes only `q`, the question's answers and Ctrl-C. The question can be read whole down to 30 by 6, and stays open when the window shrinks or grows.
+- A terminal that's too small to show the game takes only `q`, the question's answers, and the terminal's own keys, such as Ctrl-C. The question can be read whole down to 30 by 6, and stays open when the window shrinks or grows.
 - The animation waits while the terminal is too small, unless `q` asks its question, which skips it. The day has ended by the last hour's animation, so `q` in such a terminal then quits at once.
 - On every screen, a capital letter does just what its small letter does.

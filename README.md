@@ -43,19 +43,19 @@ No single die can make a room hot, so pool them with the shutters. The day ends 
 - A room's heat is the sum of the dice beneath it.
 - In a round, each die takes one step the way its shutter points and loses one pip. The dice afterward are the dice before, one for one, apart from those that go out or up the chimney.
 - A job goes to the selected die. The other dice keep theirs, unless one had the same furnace or shutter, and that one goes back to the hand. If any die has a job, one can be taken back, and it's the selected one if that has a job. That changes no other die. Giving a job or taking one back changes nothing else in the day.
-- A job is refused only if it puts a 1 in a furnace, is a fire that lacks the wood, or would leave a shutter as the hour began. An hour's fires never burn more wood than it began with, and no furnace or shutter has two dice.
-- The furnaces send just the dice that you put in them. Each fire takes 3 logs, and each pip sent for wood adds one.
+- A job is refused only if it puts a 1 in a furnace, is a fire that lacks the wood, or would leave a shutter as the hour began. A refused job changes nothing in the day, and its die stays selected. An hour's fires never burn more wood than it began with, and no furnace or shutter has two dice.
+- The furnaces send just the dice that you put in them. Each fire takes 3 logs and puts heat under its furnace's room, and each pip sent for wood adds one.
 - Each bather takes the room nearest their liking, among those within two doors of their last that have a seat left. A tie goes to the shorter walk, and then to the lower number. No room gets more than two.
 - A day begins with twelve bathers to come. Each gets a seat in the hour that they're due and the next two, and in no other.
 - Each hour tips what the table above says, for the heat that the chart records in the bather's room. The day's total is the sum of those tips.
 - The forecast uses the furnaces and shutters as your dice have set them. The hour ends with just the dice, heats, seats, wood and tips that it gave, and those heats are what's recorded for the chart. The shutters stay as they were set, and the next hour's dice have no jobs.
 - You can't get stuck. A die can always fetch wood, and any of the 12 hours can be ended once every die has a job, but not before. Neither giving a job nor ending an hour can panic or loop forever.
 
-The proofs stop at the game's state. They say nothing about which key does what, or about what's drawn.
+The proofs stop at the game's state, with one exception: the code that handles `q` leaves the day alone, and from the second hour until the day ends it quits only if its question was already open. They say nothing about which key does what, or about what's drawn.
 
 ## What's only tested
 - **The screen.** Generated days are played by key, and the header, floor plan, hand, guest list, closing chart and ledger are each compared with the game behind them (src/drawing.tests). One screen is compared whole. The animation's first and last frames are checked on generated days. In every frame, dice that set out together are checked to stay in sight, though one may pass over a die that didn't set out with it. Of the colors, only those of the floors, the seated bathers, their likings and heats, and the chart's bars are checked.
-- **The keys,** including which die the arrows select and which `u` takes back when the selected one has no job, keys that cut the animation short, and quitting, resizing and putting the terminal back.
+- **The keys,** including which die the arrows select and which `u` takes back when the selected one has no job, keys that cut the animation short, capital letters, and quitting, resizing and putting the terminal back. The question that `q` asks is read back at every size from 30 by 6 to 81 by 25.
 - **How a day is dealt:** its dice, its bathers' names and likings, the wood, embers and shutters at dawn, and that `--day N` plays day N.
 - **The balance,** by scripted players of different skill.
 

@@ -72,7 +72,7 @@ pub fn App.assign(edit self, job: Job) {
   spec slot = old @selected
   spec is_wasted = job == :steer((old @day.old_shutters)[before.roll[slot] - 1])
   claim if is_wasted or stokes_with_a_one(before, slot, job) or lacks_wood(before, slot, job) {
-    @day.orders == before and @selected == slot and not @notice.is_empty()
+    identical(self, App { ..old self, notice: @notice }) and not @notice.is_empty()
   } else {
     is_assigned(before, @day.orders, slot, job)
       and (@day.orders.is_complete() or @day.orders.jobs[@selected] is none)

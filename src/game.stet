@@ -143,6 +143,14 @@ pub fn Game.forecast(self) -> Forecast {
     result.heats[room - 1] == hypocaust.heat(result.floor, room)
   }
 
+  // No wood is burned for nothing: every fire puts heat under the room that its furnace feeds.
+  claim every slot in 0..4 {
+    if @orders.jobs[slot] is some(:stoke(furnace)) {
+      result.heats[furnace.feeds - 1] >= @orders.roll[slot] - 1 >= 1
+        and result.floor.has(Die { pips: @orders.roll[slot] - 1, place: :under(furnace.feeds) })
+    }
+  }
+
   claim result.seats == choose_rooms(@bathers, @chart.size + 1, result.heats)
 
   // Each bather has a seat in just the three hours of their visit.

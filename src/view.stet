@@ -85,6 +85,13 @@ fn handle_keys(edit state: App) {
 
 // These are the only keys that work in a terminal of any size.
 fn handle_quit_keys(edit state: App) {
+  // From the second hour until the day ends, it quits only if the question was already open.
+  claim if 1 <= (old state.day.chart).size < 12 and old state.mode != :confirming_quit {
+    ui.quit never called
+  }
+
+  claim identical(state.day, old state.day)
+
   if state.mode == :confirming_quit {
     if is_letter_pressed('y') { ui.quit() }
     if is_letter_pressed('n') or ui.is_pressed(:escape) { state.mode = :playing }
