@@ -4,13 +4,16 @@
 1. A room's heat is exactly the sum of the dice beneath it.
 2. A die moves at most once in a round, the way its shutter points, and loses exactly one pip.
 3. A bather takes the reachable room nearest their liking, and no room holds more bathers than it has seats.
-4. The forecast is what will happen, with the shutters and furnaces as I've set them right now.
+4. The forecast is what will happen, with the shutters and furnaces as I've set them right now, whatever I own.
 5. Each die does one job, and I never burn wood that I don't have.
 6. Only a satisfied bather tips, and every satisfied bather does.
 7. I can always finish the day, and its chart shows the heat that each room really had.
 8. Every fire that I pay for puts heat under a room.
 9. A refused job changes nothing in my day.
 10. From the second hour until the day ends, `q` never quits without asking, whatever the size of the window.
+11. My purse is exactly the finished days' tips, less rent paid and purchases, each counted once, and is never negative.
+12. Coming back gives me just the week that was saved, with the same dice to come.
+13. Stopping the program at any moment leaves a save that opens.
 
 ## Other rules that a player would notice
 - A day begins with 6 logs, every shutter open to the east, and a 5 under room 1 and a 3 under room 2.
@@ -26,9 +29,22 @@
 - The entrance is one door from rooms 5 and 6, so a newcomer can't reach room 1 or 2.
 - Bathers are drawn, and floors are colored, as the forecast has them.
 - The chart's bars share one scale, which goes up to 9, or to the day's greatest heat if that's more.
-- The closing title changes at 30, 45, 60 and 75 coins. From the chart, `r` replays the day and `n` deals another.
+- The closing title changes at 30, 45, 60 and 75 coins. From a single day's chart, `r` replays the day and `n` deals another.
 - Any key skips the animation at the end of an hour, and still does its usual job. After the last hour it only brings up the chart, though Ctrl-C still quits.
 - `q` asks first only from the second hour until the day ends. `y` quits, and `n` or Escape stays. Staying goes back to the game, even if `q` was pressed on the rules. Ctrl-C always quits at once.
 - A terminal that's too small to show the game takes only `q`, the question's answers, and the terminal's own keys, such as Ctrl-C. The question can be read whole down to 30 by 6, and stays open when the window shrinks or grows.
 - The animation waits while the terminal is too small, unless `q` asks its question, which skips it. The day has ended by the last hour's animation, so `q` in such a terminal then quits at once.
 - On every screen, a capital letter does just what its small letter does.
+
+### In a week
+- The day of the week, the purse and tonight's rent take the title's place while I play. The closing chart still gives the day's number, and adds the rent and the purse.
+- A turned die is marked with the number that it rolled. It stays turned if it's taken back or sent back to the hand. The bellows are free again each hour.
+- A purchase first counts in the next day's play, though the rules page follows it at once. The market lets me spend coins that the next rent will need.
+- The ledger's rent is what was paid, so it's 0 on the day that loses the week. The shortfall is that rent less the purse, with the day's tips in it.
+- Leaving the rules goes back to the market, if that's where I opened them.
+- A random week begins at a day number from 1 to 99,999, and `n` never deals the week that has just ended.
+- The warning that a save failed stays until one succeeds, though a refused key's notice or the rules may cover it. `q` then says that play may be lost. Quitting doesn't save.
+- Coming back writes nothing, so a FILE that can be read but not written opens, and its first save fails.
+- A save that has been damaged or edited isn't a whole saved week.
+- A new week's FILE is made before the screen opens, and stays even if there turns out to be no terminal.
+- If two programs play one FILE, each keeps to its own week, and FILE has the one that was saved last.
