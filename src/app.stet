@@ -1,7 +1,8 @@
 // The state of the interface, and what the player can do to it.
 import ./game { Game, differs_only_in_orders }
+import ./improvements { Improvements }
 import ./orders {
-  Job, Refusal, Slot, hand_size, is_assigned, is_taken_back, lacks_wood, logs_per_fire,
+  Job, Refusal, Slot, differs_only_in_jobs, hand_size, is_assigned, is_taken_back, lacks_wood,
   min_fire_pips, stokes_with_a_one,
 }
 
@@ -27,7 +28,9 @@ pub type App {
 // A day whose number is short enough to pass on to a friend.
 pub fn any_day() -> u64 { u64(1 + Random.below(99_999)) }
 
-pub fn App.new(day_number: u64) -> App { App { day_number, day: Game.new(day_number) } }
+pub fn App.new(day_number: u64, owned: Improvements = Improvements {}) -> App {
+  App { day_number, day: Game.new(day_number, owned) }
+}
 
 pub fn App.deal_another_day(edit self) {
   claim @day_number != old @day_number and @day.chart.is_empty()
@@ -78,7 +81,7 @@ pub fn App.assign(edit self, job: Job) {
       and (@day.orders.is_complete() or @day.orders.jobs[@selected] is none)
   }
 
-  claim @day.orders.roll == before.roll and @day.orders.wood == before.wood
+  claim differs_only_in_jobs(before, @day.orders)
   claim differs_only_in_orders(old @day, @day)
 
   room = @day.orders.roll[@selected]
@@ -86,17 +89,20 @@ pub fn App.assign(edit self, job: Job) {
     return @notice.add("Room {room}'s shutter was already set that way when the hour began.")
   }
 
-  @day.assign(@selected, job) catch refusal { return @notice.add(notice_for(refusal)) }
+  @day.assign(@selected, job) catch refusal {
+    return @notice.add(notice_for(refusal, @day.orders.owned))
+  }
 
   @assigned.push(@selected)
   @select_idle_die()
 }
 
-fn notice_for(refusal: Refusal) -> Text {
+fn notice_for(refusal: Refusal, owned: Improvements) -> Text {
   match refusal {
     :would_go_out =>
       "A 1 would go out before it reached a room. A furnace takes a {min_fire_pips} or more."
-    :not_enough_wood => "A fire needs {logs_per_fire} logs. What you fetch comes back next hour."
+    :not_enough_wood =>
+      "A fire needs {owned.logs_per_fire()} logs. What you fetch comes back next hour."
   }
 }
 

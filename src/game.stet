@@ -2,8 +2,10 @@
 import random
 import ./bathers { Bather, Liking, Soak, choose_rooms, listed_tip, tips_due }
 import ./hypocaust { Die, Heats, Room, Shutters }
+import ./improvements { Improvements }
 import ./orders {
-  Job, Orders, Roll, Slot, is_assigned, is_taken_back, lacks_wood, stokes_with_a_one,
+  Job, Orders, Roll, Slot, differs_only_in_jobs, is_assigned, is_taken_back, lacks_wood,
+  stokes_with_a_one,
 }
 
 pub const hours_in_day = 12
@@ -62,8 +64,9 @@ pub data Forecast {
   seats: List<Room?>,
 }
 
-pub fn Game.new(day_number: u64) -> Game {
+pub fn Game.new(day_number: u64, owned: Improvements = Improvements {}) -> Game {
   claim result.chart.is_empty() and result.bathers.size == 12
+  claim result.orders.owned == owned
 
   var rng = random.new(day_number), rolls: [Roll; hours_in_day] = [[1; 4]; hours_in_day]
   for edit roll in rolls {
@@ -73,7 +76,7 @@ pub fn Game.new(day_number: u64) -> Game {
 
   Game {
     rolls,
-    orders: Orders.new(rolls[0], wood_at_dawn),
+    orders: Orders.new(rolls[0], wood_at_dawn, owned),
     floor: copy embers[..],
     bathers: invite(edit rng),
   }
@@ -116,7 +119,7 @@ pub spec fn differs_only_in_orders(before: Game, after: Game) -> Bool {
 pub fn Game.assign(edit self, slot: Slot, job: Job) {
   claim fails == (stokes_with_a_one(old @orders, slot, job) or lacks_wood(old @orders, slot, job))
   claim if succeeds { is_assigned(old @orders, @orders, slot, job) } else { @orders == old @orders }
-  claim @orders.roll == old @orders.roll and @orders.wood == old @orders.wood
+  claim differs_only_in_jobs(old @orders, @orders)
   claim differs_only_in_orders(old self, self)
 
   @orders.assign(slot, job)
@@ -231,6 +234,7 @@ pub fn Game.end_hour(edit self) {
   claim @shutters() == (old self).shutters()
   claim @old_shutters == (old @orders).steer(old @old_shutters)
   claim @orders.wood == (old @orders).wood_left()
+  claim @orders.owned == old @orders.owned
 
   // The next hour has the dice that were rolled for it at dawn, and none of them has a job.
   claim @rolls == old @rolls and @orders.jobs == [none; 4]
@@ -248,5 +252,5 @@ pub fn Game.end_hour(edit self) {
 
   proof soaks_pay_as_promised(old @bathers, @bathers, promised, @bathers.size)
   next_roll = if @is_over() { @orders.roll } else { @rolls[@chart.size] }
-  @orders = Orders.new(next_roll, @orders.wood_left())
+  @orders = Orders.new(next_roll, @orders.wood_left(), @orders.owned)
 }

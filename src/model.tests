@@ -2,6 +2,7 @@
 // and guest list, and calls none of its rules.
 import ./game { Game }
 import ./hypocaust { Shutter }
+import ./improvements { Improvements }
 import ./orders { Job, Slot }
 
 type Guest { ideal: Int, arrival: Int, hours: Int = 0, room: Int = 0, tips: Int = 0 }
@@ -13,17 +14,23 @@ type Model {
   pips: List<List<Int>> = [[], [5], [3], [], [], [], []],
   shutters: [Shutter; 7] = [:east; 7],
   guests: List<Guest>,
+  owned: Improvements,
 }
 
 const neighbors: List<List<Int>> = [[5, 6], [2, 3], [1, 4], [1, 4, 5], [2, 3, 6], [3, 6], [4, 5]]
 
 fn Model.heats(self) -> List<Int> { @pips[1..].map(dice => dice.sum()) }
 
-// A furnace takes a 2 or more, and each furnace that's lit needs 3 logs.
+fn Model.fire_cost(self) -> Int {
+  if @owned.woodshed { 2 } else { 3 }
+}
+
+// A furnace takes a 2 or more, and each furnace that's lit needs its logs.
 fn Model.accepts(self, roll: [Int], jobs: [Job?], slot: Slot, job: Job) -> Bool {
   :stoke(furnace) = job else return true
   other_fire = jobs.find(:stoke(if furnace == :a { :b } else { :a }))
-  roll[slot] >= 2 and @wood >= if other_fire is none or other_fire == slot { 3 } else { 6 }
+  roll[slot] >= 2
+    and @wood >= @fire_cost() * if other_fire is none or other_fire == slot { 1 } else { 2 }
 }
 
 fn Model.play_hour(edit self, roll: [Int], jobs: [Job?]) {
@@ -32,7 +39,7 @@ fn Model.play_hour(edit self, roll: [Int], jobs: [Job?]) {
     match jobs[slot] {
       some(:stoke(furnace)) => {
         next[if furnace == :a { 1 } else { 2 }].push(pips - 1)
-        @wood -= 3
+        @wood -= @fire_cost()
       }
       some(:steer(shutter)) => @shutters[pips] = shutter
       some(:fetch_wood) => fetched += pips
@@ -83,9 +90,14 @@ fn Model.seat_guests(edit self) {
 // `none` takes the die back.
 type Move { slot: Slot, job: Job? }
 
-test "a day, and each forecast in it, agrees with the model" (number: u64, hours: [[Move; 6]; 12]) {
-  var day = Game.new(number)
+test "a day, and each forecast in it, agrees with the model" (
+  number: u64,
+  owned: Improvements,
+  hours: [[Move; 6]; 12],
+) {
+  var day = Game.new(number, owned)
   var model = Model {
+    owned,
     guests: day.bathers.map(bather => Guest {
       ideal: match bather.liking {
         :cool => 2

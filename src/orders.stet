@@ -1,8 +1,8 @@
 // The dice that were rolled this hour, and the job that each has been given so far.
 import ./hypocaust { Die, Furnace, Pips, Shutter, Shutters }
+import ./improvements { Improvements }
 
 pub const hand_size = 4
-pub const logs_per_fire = 3
 
 // The step out of the furnace costs a pip, so a 1 would go out before it reached a room.
 pub const min_fire_pips = 2
@@ -18,9 +18,10 @@ pub type Job = stoke(Furnace) | steer(Shutter) | fetch_wood
 pub type Orders {
   pub readonly roll: Roll,
   pub readonly wood: Size,
+  pub readonly owned: Improvements,
   pub readonly jobs: [Job?; hand_size] = [none; hand_size],
 }
-  claim 3 * @jobs.count(job => job is some(:stoke(_))) <= @wood
+  claim listed_logs(@owned) * @jobs.count(job => job is some(:stoke(_))) <= @wood
   claim every slot in 0..hand_size { @jobs[slot] is not some(:stoke(_)) or @roll[slot] >= 2 }
 
   // A furnace takes one die, and so does a shutter.
@@ -35,12 +36,23 @@ pub type Orders {
 
 pub type Refusal = would_go_out | not_enough_wood
 
-pub fn Orders.new(roll: Roll, wood: Size) -> Orders { Orders { roll, wood } }
+// What a fire burns, as README.md has it.
+spec fn listed_logs(owned: Improvements) -> Int {
+  if owned.woodshed { 2 } else { 3 }
+}
+
+pub fn Orders.new(roll: Roll, wood: Size, owned: Improvements = Improvements {}) -> Orders {
+  Orders { roll, wood, owned }
+}
 
 pub fn can_stoke(pips: Pips) -> Bool { pips >= min_fire_pips }
 
-pub fn logs_burned(jobs: [Job?; hand_size]) -> Int {
-  logs_per_fire * jobs.count(job => job is some(:stoke(_)))
+pub fn logs_burned(jobs: [Job?; hand_size], owned: Improvements) -> Int {
+  owned.logs_per_fire() * jobs.count(job => job is some(:stoke(_)))
+}
+
+pub spec fn differs_only_in_jobs(before: Orders, after: Orders) -> Bool {
+  identical(after, Orders { ..before, jobs: after.jobs })
 }
 
 // Whether two dice want the same furnace, or the same room's shutter.
@@ -62,13 +74,13 @@ pub spec fn stokes_with_a_one(orders: Orders, slot: Slot, job: Job) -> Bool {
   job is :stoke(_) and orders.roll[slot] == 1
 }
 
-// A fire needs 3 logs, or 6 if another die is in the other furnace.
+// A fire needs its own logs, on top of those for the other dice that are in other furnaces.
 pub spec fn lacks_wood(orders: Orders, slot: Slot, job: Job) -> Bool {
-  is_second_fire = any other in 0..hand_size {
+  other_fires = range_list(0, hand_size).count(other => {
     other != slot and orders.jobs[other] is some(:stoke(_)) and orders.jobs[other] != job
-  }
+  })
 
-  job is :stoke(_) and orders.wood < if is_second_fire { 6 } else { 3 }
+  job is :stoke(_) and orders.wood < listed_logs(orders.owned) * (other_fires + 1)
 }
 
 // Gives a die a job in place of any that it had. A die that already has that furnace or shutter
@@ -78,8 +90,11 @@ pub fn Orders.assign(edit self, slot: Slot, job: Job) {
   claim fails == (stokes_with_a_one(old self, slot, job) or lacks_wood(old self, slot, job))
   claim (fails :would_go_out) == stokes_with_a_one(old self, slot, job)
   claim if job is not :stoke(_) { succeeds }
-  claim if @roll[slot] >= 2 and logs_burned(old @jobs) + logs_per_fire <= @wood { succeeds }
-  claim @roll == old @roll and @wood == old @wood
+  claim if @roll[slot] >= 2 and logs_burned(old @jobs, @owned) + listed_logs(@owned) <= @wood {
+    succeeds
+  }
+
+  claim differs_only_in_jobs(old self, self)
 
   if job is :stoke(_) and not can_stoke(@roll[slot]) { fail Refusal.would_go_out }
 
@@ -89,7 +104,7 @@ pub fn Orders.assign(edit self, slot: Slot, job: Job) {
   }
 
   jobs[slot] = job
-  if logs_burned(jobs) > @wood { fail Refusal.not_enough_wood }
+  if logs_burned(jobs, @owned) > @wood { fail Refusal.not_enough_wood }
   @jobs = jobs
 }
 
@@ -103,7 +118,7 @@ fn Orders.is_in_the_way(self, other: Slot, pips: Pips, job: Job) -> Bool {
 
 // Whether this die has lost its job, and nothing else has changed.
 pub spec fn is_taken_back(before: Orders, after: Orders, slot: Slot) -> Bool {
-  after.roll == before.roll and after.wood == before.wood and every other in 0..hand_size {
+  differs_only_in_jobs(before, after) and every other in 0..hand_size {
     after.jobs[other] == if other == slot { none } else { before.jobs[other] }
   }
 }
@@ -170,9 +185,9 @@ pub fn Orders.logs_fetched(self) -> Size {
 }
 
 // What a die with this job adds to the shed, or takes from it.
-spec fn change_in_logs(job: Job?, pips: Pips) -> Int {
+spec fn change_in_logs(job: Job?, pips: Pips, owned: Improvements) -> Int {
   match job {
-    some(:stoke(_)) => -3
+    some(:stoke(_)) => -listed_logs(owned)
     some(:fetch_wood) => pips
     some(:steer(_)) | none => 0
   }
@@ -180,7 +195,8 @@ spec fn change_in_logs(job: Job?, pips: Pips) -> Int {
 
 pub fn Orders.wood_left(self) -> Size {
   claim result
-    == @wood + range_list(0, hand_size).sum(slot => change_in_logs(@jobs[slot], @roll[slot]))
+    == @wood
+      + range_list(0, hand_size).sum(slot => change_in_logs(@jobs[slot], @roll[slot], @owned))
 
-  @wood - logs_burned(@jobs) + @logs_fetched()
+  @wood - logs_burned(@jobs, @owned) + @logs_fetched()
 }

@@ -2,10 +2,11 @@
 import extra/tui { Frame }
 import ./bathers { Liking, doors_per_hour, hours_per_visit, seats_per_room }
 import ./game { hours_in_day }
-import ./orders { hand_size, logs_per_fire, min_fire_pips }
+import ./improvements { Improvements }
+import ./orders { hand_size, min_fire_pips }
 import ./paint { bold, faint, plain }
 
-pub fn draw(edit page: Frame) {
+pub fn draw(edit page: Frame, owned: Improvements) {
   page.put(
     0,
     2,
@@ -17,7 +18,7 @@ pub fn draw(edit page: Frame) {
     4,
     "a b",
     "Furnace",
-    "Takes a {min_fire_pips} or more. Burn {logs_per_fire} logs to heat room 1 (A) or 2 (B).",
+    "Takes a {min_fire_pips} or more. Burn {owned.logs_per_fire()} logs to heat room 1 (A) or 2 (B).",
   )
   draw_job(edit page, 5, "w", "Wood", "Fetch a log for each pip, to burn from next hour on.")
   draw_job(edit page, 6, "e c s", "Shutter", "A 3 turns room 3's, and so on: east, across or shut.")

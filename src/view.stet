@@ -141,7 +141,7 @@ fn page_for(state: App) -> Frame {
   var page = Frame.new((page_columns, page_rows))
   page.put(0, 0, "DICE UNDER THE BATHHOUSE", paint.fire)
   if state.mode == :reading_rules {
-    rules_page.draw(edit page)
+    rules_page.draw(edit page, state.day.orders.owned)
     paint.labeled(edit page, 0, page_rows - 1, [("to the furnaces", "Enter"), ("quit", "q")])
   } else if state.replay is some(replay) {
     day = replay.before

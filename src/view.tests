@@ -1,6 +1,7 @@
 // A Session runs the view with no terminal. Day 1 begins with the dice 3, 4, 4 and 5, and day 2
 // with 1, 2, 5 and 5.
 import clock { FakeRandom }
+import ./improvements { Improvements }
 
 const left = "\x1b[D"
 const right = "\x1b[C"
@@ -22,8 +23,13 @@ fn type_keys(edit session: ui.Session, edit state: App, keys: Str) -> Text {
 }
 
 // Returns the state and the screen after these keys are typed on a fresh day.
-fn play(keys: Str, size: (Int, Int) = (80, 24), day: u64 = 1) -> (App, Text) {
-  var state = App.new(day), session = ui.Session.new(size)
+fn play(
+  keys: Str,
+  size: (Int, Int) = (80, 24),
+  day: u64 = 1,
+  owned: Improvements = Improvements {},
+) -> (App, Text) {
+  var state = App.new(day, owned), session = ui.Session.new(size)
   screen = type_keys(edit session, edit state, keys)
   (state, screen)
 }
@@ -480,4 +486,11 @@ test "a whole screen, with every kind of shutter and of bather" {
     This 6: furnace a b   wood w   room 6 east e   across c   shut s   undo u
     choose a die ← →   end the hour Enter   rules ?   quit q
     """
+}
+
+test "with the woodshed a fire burns 2 logs, and the notice and the rules say so" {
+  owned = Improvements { woodshed: true }
+  expect play("ab", owned: owned).1.contains("Wood 6 → 2")
+  expect play("csab\r{left}a{left}{left}b", owned: owned).1.contains("A fire needs 2 logs")
+  expect play("?", owned: owned).1.contains("Burn 2 logs")
 }
