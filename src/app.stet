@@ -2,8 +2,8 @@
 import ./game { Game, differs_only_in_orders }
 import ./improvements { Improvements }
 import ./orders {
-  Job, Refusal, Slot, differs_only_in_jobs, hand_size, is_assigned, is_taken_back, lacks_wood,
-  min_fire_pips, stokes_with_a_one,
+  Job, Refusal, Slot, differs_only_in_jobs, hand_size, is_assigned, is_taken_back, lacks_furnace,
+  lacks_wood, min_fire_pips, stokes_with_a_one,
 }
 
 pub type Mode = playing | reading_rules | confirming_quit
@@ -70,11 +70,13 @@ pub fn App.assign(edit self, job: Job) {
   claim terminates
 
   // The selected die gets the job, unless that puts a 1 in a furnace, needs more wood or leaves a
-  // shutter as it began.
+  // shutter as it began. A furnace that isn't owned does nothing at all.
   spec before = old @day.orders
   spec slot = old @selected
   spec is_wasted = job == :steer((old @day.old_shutters)[before.roll[slot] - 1])
-  claim if is_wasted or stokes_with_a_one(before, slot, job) or lacks_wood(before, slot, job) {
+  claim if lacks_furnace(before, job) {
+    identical(self, old self)
+  } else if is_wasted or stokes_with_a_one(before, slot, job) or lacks_wood(before, slot, job) {
     identical(self, App { ..old self, notice: @notice }) and not @notice.is_empty()
   } else {
     is_assigned(before, @day.orders, slot, job)
@@ -99,6 +101,7 @@ pub fn App.assign(edit self, job: Job) {
 
 fn notice_for(refusal: Refusal, owned: Improvements) -> Text {
   match refusal {
+    :not_owned => ""
     :would_go_out =>
       "A 1 would go out before it reached a room. A furnace takes a {min_fire_pips} or more."
     :not_enough_wood =>

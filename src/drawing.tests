@@ -6,6 +6,7 @@ import ./app { App }
 import ./bathers { Bather, Liking }
 import ./game { Game }
 import ./hypocaust { Die, Furnace, Pips, Room, rooms }
+import ./improvements { Improvements }
 import ./screens { Screen }
 import ./view
 
@@ -37,6 +38,7 @@ fn check_header(screen: Screen, day: Game) {
 fn check_floor_plan(screen: Screen, day: Game) {
   check_furnace(screen, day, :a, row: 4)
   check_furnace(screen, day, :b, row: 11)
+  check_porch_furnace(screen, day)
 
   forecast = day.forecast()
   for room in rooms {
@@ -67,6 +69,17 @@ fn check_furnace(screen: Screen, day: Game, furnace: Furnace, row: Int) {
   slot = day.orders.jobs.find(:stoke(furnace))
   expect screen.text_at(1, row, 5).to_int() == slot.map(at => Int(day.orders.roll[at]))
   expect screen.text_at(1, row + 1, 5) == if slot is none { "" } else { "▲▲▲▲▲" }
+}
+
+fn check_porch_furnace(screen: Screen, day: Game) {
+  drawn = [8, 9, 10].map(row => screen.text_at(75, row, 5))
+  if not day.orders.owned.porch_furnace {
+    expect drawn == ["╮", "│", "┤"]
+  } else if day.orders.jobs.find(:stoke(:porch)) is some(slot) {
+    expect drawn == ["┬ P ╮", "│ {day.orders.roll[slot]} │", "◀▲▲▲╯"]
+  } else {
+    expect drawn == ["┬ P ╮", "│   │", "◀═══╯"]
+  }
 }
 
 fn check_dice(screen: Screen, room: Room, row: Int, dice: [Die]) {
@@ -108,6 +121,7 @@ fn check_hand(screen: Screen, state: App) {
       none => ""
       some(:stoke(:a)) => "furnace A"
       some(:stoke(:b)) => "furnace B"
+      some(:stoke(:porch)) => "furnace P"
       some(:steer(shutter)) => "room {pips} {shutter.name}"
       some(:fetch_wood) => "wood +{pips}"
     }
@@ -117,6 +131,7 @@ fn check_hand(screen: Screen, state: App) {
       help = screen.text_at(0, 22, 80)
       expect help.starts_with("This {pips}:") and help.contains("room {pips} east")
       expect help.contains("furnace a b") == (pips != 1)
+      expect help.contains("furnace a b p") == (pips != 1 and state.day.orders.owned.porch_furnace)
     }
   }
 }
@@ -237,6 +252,7 @@ fn type_and_check(edit session: ui.Session, edit state: App, keys: Str) {
 table Press | keys: Str {
   furnace_a | "a"
   furnace_b | "b"
+  porch     | "p"
   shut      | "s"
   across    | "c"
   east      | "e"
@@ -248,10 +264,11 @@ table Press | keys: Str {
 
 test "whatever is typed, the screen shows the game as it stands" (
   number: u64,
+  owned: Improvements,
   hours: [[Press; 6]; 12],
 ) {
   set_time_limit(120s)
-  var state = App.new(number), session = ui.Session.new((80, 24))
+  var state = App.new(number, owned), session = ui.Session.new((80, 24))
   for presses in hours {
     type_and_check(edit session, edit state, presses.map(press => press.keys).join(""))
 

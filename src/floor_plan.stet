@@ -23,12 +23,23 @@ const dice_indent = 6
 fn left_of(room: Room) -> Int { furnace_width + gap + column_of(room) * (room_width + gap) }
 fn top_of(room: Room) -> Int { 1 + row_of(room) * (room_height + 1) }
 
+// The porch furnace is built against room 6's east wall, above the chimney.
+const porch_left = left_of(6) + room_width - 1
+const porch_top = top_of(6)
+
+// The column and row where a furnace holds its die.
+fn hearth_of(furnace: Furnace) -> (Int, Int) {
+  match furnace {
+    :a | :b => (2, top_of(furnace.feeds) + now_row)
+    :porch => (porch_left + 1, porch_top + 1)
+  }
+}
+
 // How far east a die goes when it leaves by the chimney. It takes a room's first off the page.
 const chimney_distance = paint.page_columns - (left_of(5) + dice_indent)
 
 pub fn draw(edit page: Frame, day: Game) {
   forecast = day.forecast()
-  for furnace in Furnace.all { draw_furnace(edit page, furnace, day.dice_in_play()) }
   for room in rooms {
     draw_room(edit page, room, forecast.heats[room - 1])
     draw_bathers(edit page, room, day, forecast)
@@ -37,19 +48,41 @@ pub fn draw(edit page: Frame, day: Game) {
     draw_shutter(edit page, room, day.shutters()[room - 1])
   }
 
+  for furnace in Furnace.all {
+    if day.orders.owned.has_furnace(furnace) {
+      draw_furnace(edit page, furnace, day.dice_in_play())
+    }
+  }
+
   page.put(left_of(6) + room_width - 5, top_of(6) - 1, "◀ way in", faint)
 }
 
 fn draw_furnace(edit page: Frame, furnace: Furnace, dice: [Die]) {
+  burning = dice.first_where(die => die.place == :furnace(furnace))
+  match furnace {
+    :a | :b => draw_west_furnace(edit page, furnace, is_lit: burning is not none)
+    :porch => draw_porch_furnace(edit page, is_lit: burning is not none)
+  }
+
+  (column, row) = hearth_of(furnace)
+  if burning is some(die) { page.put(column, row, " {die.pips} ", paint.ember(die.pips)) }
+}
+
+fn draw_west_furnace(edit page: Frame, furnace: Furnace, is_lit: Bool) {
   top = top_of(furnace.feeds)
   page.put(0, top + 1, "Furnace", faint)
   paint.box(edit page, 0, top + 2, furnace_width, 4, faint)
   page.put(2, top + 2, " {furnace.letter} ", bold)
   page.put(furnace_width, top + now_row, "═▶", fire)
-  if dice.first_where(die => die.place == :furnace(furnace)) is some(die) {
-    page.put(2, top + now_row, " {die.pips} ", paint.ember(die.pips))
-    page.put(1, top + next_row, "▲▲▲▲▲", fire)
-  }
+  if is_lit { page.put(1, top + next_row, "▲▲▲▲▲", fire) }
+}
+
+fn draw_porch_furnace(edit page: Frame, is_lit: Bool) {
+  page.put(porch_left, porch_top, "┬   ╮", faint)
+  page.put(porch_left + 2, porch_top, Furnace.porch.letter, bold)
+  page.put(porch_left, porch_top + 1, "│   │", faint)
+  page.put(porch_left, porch_top + 2, if is_lit { "◀▲▲▲" } else { "◀═══" }, fire)
+  page.append("╯", faint)
 }
 
 // The floor shows the heat that this hour's bathers will feel.
@@ -95,8 +128,8 @@ fn draw_dice(edit page: Frame, room: Room, row: Int, label: Str, dice: [Die]) {
   page.put(left + room_width - 3, top + row, "{hypocaust.heat(dice, room)}".pad_start(2), bold)
 }
 
-// A die's column in its room, and its face. Dice are drawn smaller in a crowd. Two furnaces and
-// five rounds of life make ten at most.
+// A die's column in its room, and its face. Dice are drawn smaller in a crowd. Five rounds of life
+// make ten at most, even with the porch furnace, since its dice can't go west.
 fn die_slot(index: Size, count: Size, pips: Int) -> (Int, Text) {
   if count * 4 <= dice_width { return (dice_indent + index * 4, " {pips} ") }
   (dice_indent + if count * 2 <= dice_width { index * 2 } else { index }, "{pips}")
@@ -129,7 +162,11 @@ pub fn draw_creeping(edit page: Frame, dice: [Die], shutters: Shutters, percent:
     page.put(left_of(room) + 1, top_of(room) + now_row, " ".repeat(room_width - 2), faint)
   }
 
-  for furnace in Furnace.all { page.put(2, top_of(furnace.feeds) + now_row, "   ", faint) }
+  for die in dice {
+    :furnace(furnace) = die.place else continue
+    (column, row) = hearth_of(furnace)
+    page.put(column, row, "   ", faint)
+  }
 
   is_halfway = percent >= 50
 
@@ -168,7 +205,7 @@ fn crowd_size(dice: [Die], index: Size) -> Size {
 fn position(dice: [Die], index: Size) -> (Int, Int) {
   die = dice[index]
   match die.place {
-    :furnace(furnace) => (2, top_of(furnace.feeds) + now_row)
+    :furnace(furnace) => hearth_of(furnace)
     :under(room) => {
       earlier = dice[..index].count(other => other.place == die.place)
       (column, _) = die_slot(earlier, crowd_size(dice, index), die.pips)

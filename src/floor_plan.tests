@@ -1,3 +1,4 @@
+import ./improvements { Improvements }
 import ./orders { Job }
 import ./screens { Screen }
 
@@ -43,10 +44,11 @@ fn watch_hour(edit day: Game, jobs: [Job; 4]) {
 
 test "creeping dice set out from where they were, and arrive where they'll be" (
   number: u64,
+  owned: Improvements,
   hours: [[Job; 4]; 12],
 ) {
   set_time_limit(120s)
-  var day = Game.new(number)
+  var day = Game.new(number, owned)
   for jobs in hours { watch_hour(edit day, jobs) }
 }
 
@@ -107,4 +109,13 @@ test "dice that set out together stay in sight and in order, in every frame" (
     lost = if percent < 50 { 0 } else { 1 }
     expect page.text().words().list().join("") == dice.map(die => "{die.pips - lost}").join("")
   }
+}
+
+test "a die leaves the porch furnace empty, and arrives under room 6" {
+  var day = Game.new(1, Improvements { porch_furnace: true }), page = Frame.new((80, 24))
+  day.assign(3, :stoke(:porch))
+  draw(edit page, day)
+  expect position(day.dice_in_play(), 2) == (76, 9) and Screen(page).text_at(76, 9, 3) == "5"
+  draw_creeping(edit page, day.dice_in_play(), day.shutters(), 100)
+  expect Screen(page).text_at(75, 9, 5) == "│   │" and creeping_faces(day, 100)[5] == "4"
 }

@@ -4,8 +4,7 @@ import ./bathers { Bather, Liking, Soak, choose_rooms, listed_tip, tips_due }
 import ./hypocaust { Die, Heats, Room, Shutters }
 import ./improvements { Improvements }
 import ./orders {
-  Job, Orders, Roll, Slot, differs_only_in_jobs, is_assigned, is_taken_back, lacks_wood,
-  stokes_with_a_one,
+  Job, Orders, Roll, Slot, differs_only_in_jobs, is_assigned, is_refused, is_taken_back,
 }
 
 pub const hours_in_day = 12
@@ -117,7 +116,7 @@ pub spec fn differs_only_in_orders(before: Game, after: Game) -> Bool {
 }
 
 pub fn Game.assign(edit self, slot: Slot, job: Job) {
-  claim fails == (stokes_with_a_one(old @orders, slot, job) or lacks_wood(old @orders, slot, job))
+  claim fails == is_refused(old @orders, slot, job)
   claim if succeeds { is_assigned(old @orders, @orders, slot, job) } else { @orders == old @orders }
   claim differs_only_in_jobs(old @orders, @orders)
   claim differs_only_in_orders(old self, self)

@@ -3,6 +3,8 @@
 //     furnace A → 1 → 3 → 5 → chimney
 //                 ↕   ↕   ↕
 //     furnace B → 2 → 4 → 6 → chimney
+//                         ↑
+//                   porch furnace
 
 pub type Pips = Int where 1 <= it <= 6
 pub type Room = Int where 1 <= it <= 6
@@ -19,6 +21,7 @@ pub fn row_of(room: Room) -> Size { (room - 1) % 2 }
 pub table Furnace | letter: Str | feeds: Room {
   a               | "A"         | 1
   b               | "B"         | 2
+  porch           | "P"         | 6
 }
 
 // Where a room's shutter sends the dice that are beneath it.
@@ -49,6 +52,7 @@ spec fn mapped_next(place: Place, shutters: Shutters) -> Int {
   match place {
     :furnace(:a) => 1
     :furnace(:b) => 2
+    :furnace(:porch) => 6
     :under(room) => match shutters[room - 1] {
       :east => [3, 4, 5, 6, 0, 0][room - 1]
       :across => [2, 1, 4, 3, 6, 5][room - 1]

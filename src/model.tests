@@ -28,9 +28,14 @@ fn Model.fire_cost(self) -> Int {
 // A furnace takes a 2 or more, and each furnace that's lit needs its logs.
 fn Model.accepts(self, roll: [Int], jobs: [Job?], slot: Slot, job: Job) -> Bool {
   :stoke(furnace) = job else return true
-  other_fire = jobs.find(:stoke(if furnace == :a { :b } else { :a }))
-  roll[slot] >= 2
-    and @wood >= @fire_cost() * if other_fire is none or other_fire == slot { 1 } else { 2 }
+  if furnace == :porch and not @owned.porch_furnace { return false }
+
+  var lit = Set.of([furnace])
+  for other, other_job in jobs {
+    if other != slot and other_job is some(:stoke(burning)) { lit.add(burning) }
+  }
+
+  roll[slot] >= 2 and @wood >= @fire_cost() * lit.size
 }
 
 fn Model.play_hour(edit self, roll: [Int], jobs: [Job?]) {
@@ -38,7 +43,7 @@ fn Model.play_hour(edit self, roll: [Int], jobs: [Job?]) {
   for slot, pips in roll {
     match jobs[slot] {
       some(:stoke(furnace)) => {
-        next[if furnace == :a { 1 } else { 2 }].push(pips - 1)
+        next[if furnace == :a { 1 } else if furnace == :b { 2 } else { 6 }].push(pips - 1)
         @wood -= @fire_cost()
       }
       some(:steer(shutter)) => @shutters[pips] = shutter

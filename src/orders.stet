@@ -23,6 +23,7 @@ pub type Orders {
 }
   claim listed_logs(@owned) * @jobs.count(job => job is some(:stoke(_))) <= @wood
   claim every slot in 0..hand_size { @jobs[slot] is not some(:stoke(_)) or @roll[slot] >= 2 }
+  claim @owned.porch_furnace or not @jobs.has(:stoke(:porch))
 
   // A furnace takes one die, and so does a shutter.
   claim every i in 0..hand_size {
@@ -34,7 +35,7 @@ pub type Orders {
     }
   }
 
-pub type Refusal = would_go_out | not_enough_wood
+pub type Refusal = not_owned | would_go_out | not_enough_wood
 
 // What a fire burns, as README.md has it.
 spec fn listed_logs(owned: Improvements) -> Int {
@@ -74,6 +75,10 @@ pub spec fn stokes_with_a_one(orders: Orders, slot: Slot, job: Job) -> Bool {
   job is :stoke(_) and orders.roll[slot] == 1
 }
 
+pub spec fn lacks_furnace(orders: Orders, job: Job) -> Bool {
+  job == :stoke(:porch) and not orders.owned.porch_furnace
+}
+
 // A fire needs its own logs, on top of those for the other dice that are in other furnaces.
 pub spec fn lacks_wood(orders: Orders, slot: Slot, job: Job) -> Bool {
   other_fires = range_list(0, hand_size).count(other => {
@@ -83,19 +88,28 @@ pub spec fn lacks_wood(orders: Orders, slot: Slot, job: Job) -> Bool {
   job is :stoke(_) and orders.wood < listed_logs(orders.owned) * (other_fires + 1)
 }
 
+pub spec fn is_refused(orders: Orders, slot: Slot, job: Job) -> Bool {
+  lacks_furnace(orders, job)
+    or stokes_with_a_one(orders, slot, job)
+    or lacks_wood(orders, slot, job)
+}
+
 // Gives a die a job in place of any that it had. A die that already has that furnace or shutter
 // goes back to the hand.
 pub fn Orders.assign(edit self, slot: Slot, job: Job) {
   claim if succeeds { is_assigned(old self, self, slot, job) } else { @jobs == old @jobs }
-  claim fails == (stokes_with_a_one(old self, slot, job) or lacks_wood(old self, slot, job))
-  claim (fails :would_go_out) == stokes_with_a_one(old self, slot, job)
+  claim fails == is_refused(old self, slot, job)
+  claim (fails :not_owned) == lacks_furnace(old self, job)
+  claim (fails :would_go_out)
+    == (stokes_with_a_one(old self, slot, job) and not lacks_furnace(old self, job))
   claim if job is not :stoke(_) { succeeds }
   claim if @roll[slot] >= 2 and logs_burned(old @jobs, @owned) + listed_logs(@owned) <= @wood {
-    succeeds
+    succeeds or lacks_furnace(old self, job)
   }
 
   claim differs_only_in_jobs(old self, self)
 
+  if job is :stoke(furnace) and not @owned.has_furnace(furnace) { fail Refusal.not_owned }
   if job is :stoke(_) and not can_stoke(@roll[slot]) { fail Refusal.would_go_out }
 
   var jobs = @jobs

@@ -17,7 +17,7 @@ test "wood can't be burned in the hour that it's fetched" {
 }
 
 test "a furnace refuses a 1, for that reason even if wood is short too" {
-  var orders = Orders.new([6, 5, 4, 1], each(0, 2, 3, 6))
+  var orders = Orders.new([6, 5, 4, 1], each(0, 2, 3, 6), Improvements { porch_furnace: true })
   expect orders.assign(3, :stoke(each(Furnace.all))) fails :would_go_out
   expect orders.jobs == [none; 4]
 }

@@ -8,13 +8,15 @@ import ./game { Game, hours_in_day }
 import ./guest_list
 import ./hand
 import ./hypocaust { Pips }
+import ./improvements { Improvements }
 import ./orders { Job, Slot, can_stoke }
 import ./paint { page_columns, page_rows }
 import ./rules_page
 
-const job_keys: [(Char, Job); 6] = [
+const job_keys: [(Char, Job); 7] = [
   ('a', :stoke(:a)),
   ('b', :stoke(:b)),
+  ('p', :stoke(:porch)),
   ('w', :fetch_wood),
   ('e', :steer(:east)),
   ('c', :steer(:across)),
@@ -186,7 +188,7 @@ fn draw_footer(edit page: Frame, state: App) {
   }
 
   page.put(0, page_rows - 3, state.notice, paint.warning)
-  draw_jobs_on_offer(edit page, state.day.orders.roll[state.selected])
+  draw_jobs_on_offer(edit page, state.day.orders.roll[state.selected], state.day.orders.owned)
   paint.labeled(edit page, 0, page_rows - 1, [
     ("choose a die", "← →"),
     ("end the hour", "Enter"),
@@ -195,7 +197,7 @@ fn draw_footer(edit page: Frame, state: App) {
   ])
 }
 
-fn draw_jobs_on_offer(edit page: Frame, pips: Pips) {
+fn draw_jobs_on_offer(edit page: Frame, pips: Pips, owned: Improvements) {
   var offers: List<(Text, Text)> = [
     ("wood", "w"),
     ("room {pips} east", "e"),
@@ -203,7 +205,9 @@ fn draw_jobs_on_offer(edit page: Frame, pips: Pips) {
     ("shut", "s"),
     ("undo", "u"),
   ]
-  if can_stoke(pips) { offers.insert(0, ("furnace", "a b")) }
+  if can_stoke(pips) {
+    offers.insert(0, ("furnace", if owned.porch_furnace { "a b p" } else { "a b" }))
+  }
 
   lead = "This {pips}: "
   page.put(0, page_rows - 2, lead, paint.faint)

@@ -1,7 +1,6 @@
 // A Session runs the view with no terminal. Day 1 begins with the dice 3, 4, 4 and 5, and day 2
 // with 1, 2, 5 and 5.
 import clock { FakeRandom }
-import ./improvements { Improvements }
 
 const left = "\x1b[D"
 const right = "\x1b[C"
@@ -493,4 +492,17 @@ test "with the woodshed a fire burns 2 logs, and the notice and the rules say so
   expect play("ab", owned: owned).1.contains("Wood 6 → 2")
   expect play("csab\r{left}a{left}{left}b", owned: owned).1.contains("A fire needs 2 logs")
   expect play("?", owned: owned).1.contains("Burn 2 logs")
+}
+
+test "p does nothing without the porch furnace, even with a 1" {
+  day: u64 = each(1, 2)
+  expect play("p", day: day) == play("", day: day)
+}
+
+test "the porch furnace feeds room 6, by the other furnaces' rules" {
+  owned = Improvements { porch_furnace: true }
+  expect next_heats(play("p", owned: owned).1) == [0, 0, 4, 2, 0, 2]
+  expect play("pP", owned: owned).0.day.orders.jobs == [none, :stoke(:porch), none, none]
+  expect play("abp", owned: owned).1.contains("A fire needs 3 logs")
+  expect play("p", day: 2, owned: owned).1.contains(going_out_notice)
 }
