@@ -2,8 +2,8 @@
 import ./game { Game, differs_only_in_orders }
 import ./improvements { Improvements }
 import ./orders {
-  Job, Refusal, Slot, differs_only_in_jobs, hand_size, is_assigned, is_taken_back, lacks_furnace,
-  lacks_wood, min_fire_pips, stokes_with_a_one,
+  Job, Refusal, Slot, Turn, TurnRefusal, can_turn, differs_only_in_jobs, hand_size, is_assigned,
+  is_taken_back, is_turned, lacks_furnace, lacks_wood, min_fire_pips, stokes_with_a_one,
 }
 
 pub type Mode = playing | reading_rules | confirming_quit
@@ -135,6 +135,31 @@ pub fn App.take_back(edit self) {
   }
 
   @day.take_back(@selected)
+}
+
+// Turns the selected die with the bellows, or says why it can't. Without them it does nothing.
+pub fn App.turn(edit self, turn: Turn) {
+  spec before = old @day.orders
+  claim if not before.owned.bellows {
+    identical(self, old self)
+  } else if can_turn(before, @selected, turn) {
+    is_turned(before, @day.orders, @selected, turn)
+      and identical(self, App { ..old self, day: @day })
+  } else {
+    identical(self, App { ..old self, notice: @notice }) and not @notice.is_empty()
+  }
+
+  claim differs_only_in_orders(old @day, @day)
+
+  @day.turn(@selected, turn) catch refusal { @notice.add(turn_notice(refusal)) }
+}
+
+table turn_notice(refusal: TurnRefusal) -> Str {
+  :not_owned      => ""
+  :has_a_job      => "A die that has a job can't be turned. Take it back first."
+  :bellows_in_use => "The bellows turn only one die. Turn the other one back first."
+  :no_such_face   => "A die can't be turned below 1 or above 6."
+  :turned_already => "A die can be turned only one pip from its roll."
 }
 
 // The day as Game.end_hour leaves it, so that all of its claims carry over.

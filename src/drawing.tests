@@ -109,12 +109,17 @@ table spots(pips: Pips) -> List<Int> {
 }
 
 fn check_hand(screen: Screen, state: App) {
+  expect screen.text_at(0, 23, 80).contains("+ -") == state.day.orders.owned.bellows
   for slot, pips in state.day.orders.roll {
     left = slot * 9
     for spot in 0..9 {
       expect screen.text_at(left + 2 + spot % 3 * 2, 15 + spot / 3, 2)
         == if spots(pips).has(spot) { "●" } else { "" }
     }
+
+    rolled = state.day.orders.as_rolled[slot]
+    expect screen.text_at(left + 1, 14, 7)
+      == if pips == rolled { "───────" } else { "was {rolled}" }
 
     caption = "{screen.text_at(left, 19, 9)} {screen.text_at(left, 20, 9)}"
     expect caption.trim() == match state.day.orders.jobs[slot] {
@@ -257,6 +262,8 @@ table Press | keys: Str {
   across    | "c"
   east      | "e"
   wood      | "w"
+  turn_up   | "+"
+  turn_down | "-"
   undo      | "u"
   left      | "\x1b[D"
   right     | "\x1b[C"

@@ -4,7 +4,8 @@ import ./bathers { Bather, Liking, Soak, choose_rooms, listed_tip, tips_due }
 import ./hypocaust { Die, Heats, Room, Shutters }
 import ./improvements { Improvements }
 import ./orders {
-  Job, Orders, Roll, Slot, differs_only_in_jobs, is_assigned, is_refused, is_taken_back,
+  Job, Orders, Roll, Slot, Turn, can_turn, differs_only_in_jobs, is_assigned, is_refused,
+  is_taken_back, is_turned,
 }
 
 pub const hours_in_day = 12
@@ -131,6 +132,14 @@ pub fn Game.take_back(edit self, slot: Slot) {
   @orders.take_back(slot)
 }
 
+pub fn Game.turn(edit self, slot: Slot, turn: Turn) {
+  claim succeeds == can_turn(old @orders, slot, turn)
+  claim if succeeds { is_turned(old @orders, @orders, slot, turn) } else { @orders == old @orders }
+  claim differs_only_in_orders(old self, self)
+
+  @orders.turn(slot, turn)
+}
+
 // The dice that will creep when the hour ends.
 pub fn Game.dice_in_play(self) -> List<Die> { @floor + @orders.furnace_dice() }
 
@@ -235,8 +244,8 @@ pub fn Game.end_hour(edit self) {
   claim @orders.wood == (old @orders).wood_left()
   claim @orders.owned == old @orders.owned
 
-  // The next hour has the dice that were rolled for it at dawn, and none of them has a job.
-  claim @rolls == old @rolls and @orders.jobs == [none; 4]
+  // The next hour has the dice that were rolled for it at dawn, and none is turned or has a job.
+  claim @rolls == old @rolls and @orders.jobs == [none; 4] and @orders.roll == @orders.as_rolled
   claim if @chart.size < 12 { @orders.roll == @rolls[@chart.size] }
 
   forecast = @forecast()

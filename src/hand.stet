@@ -24,6 +24,10 @@ pub fn draw(edit page: Frame, orders: Orders, selected: Slot?) {
     for row, line in face(pips) { page.put(left + 2, top + 1 + row, line, ink) }
 
     if slot == selected { page.put(left + 3, top + 4, " ▲ ", paint.fire) }
+    if orders.differs_from_roll(slot) {
+      page.put(left + 1, top, " was {orders.as_rolled[slot]} ", paint.planned)
+    }
+
     if job is some(given) {
       (what, detail) = caption(given, pips)
       paint.centered(edit page, left, top + 5, die_width, what, paint.planned)

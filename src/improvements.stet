@@ -2,7 +2,7 @@
 import ./hypocaust { Furnace }
 
 // Those that the player owns.
-pub data Improvements { woodshed: Bool = false, porch_furnace: Bool = false }
+pub data Improvements { woodshed: Bool = false, porch_furnace: Bool = false, bellows: Bool = false }
 
 pub fn Improvements.logs_per_fire(self) -> Int {
   if @woodshed { 2 } else { 3 }

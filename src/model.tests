@@ -3,7 +3,7 @@
 import ./game { Game }
 import ./hypocaust { Shutter }
 import ./improvements { Improvements }
-import ./orders { Job, Slot }
+import ./orders { Job, Slot, Turn }
 
 type Guest { ideal: Int, arrival: Int, hours: Int = 0, room: Int = 0, tips: Int = 0 }
 
@@ -36,6 +36,12 @@ fn Model.accepts(self, roll: [Int], jobs: [Job?], slot: Slot, job: Job) -> Bool 
   }
 
   roll[slot] >= 2 and @wood >= @fire_cost() * lit.size
+}
+
+// Only one die may differ from its roll, and by one pip.
+fn Model.allows_hand(self, hand: [Int], rolled: [Int]) -> Bool {
+  changes = [0, 1, 2, 3].map(slot => hand[slot] - rolled[slot]).filter(change => change != 0)
+  @owned.bellows and hand.all(pips => 1 <= pips <= 6) and changes is [] | [1] | [-1]
 }
 
 fn Model.play_hour(edit self, roll: [Int], jobs: [Job?]) {
@@ -92,8 +98,8 @@ fn Model.seat_guests(edit self) {
   }
 }
 
-// `none` takes the die back.
-type Move { slot: Slot, job: Job? }
+// Any turn comes first. A job of `none` takes the die back.
+type Move { slot: Slot, turn: Turn?, job: Job? }
 
 test "a day, and each forecast in it, agrees with the model" (
   number: u64,
@@ -114,8 +120,22 @@ test "a day, and each forecast in it, agrees with the model" (
   }
 
   for moves in hours {
-    roll = day.orders.roll.map(pips => Int(pips))
+    rolled = day.orders.roll.map(pips => Int(pips))
+    var roll = copy rolled
     for move in moves {
+      if move.turn is some(turn) {
+        var turned = copy roll
+        turned[move.slot] += if turn == :up { 1 } else { -1 }
+        if day.orders.jobs[move.slot] is none and model.allows_hand(turned, rolled) {
+          day.turn(move.slot, turn)
+          roll = turned
+        } else {
+          expect day.turn(move.slot, turn) fails _
+        }
+
+        expect day.orders.roll.map(pips => Int(pips)) == roll
+      }
+
       if move.job is some(job) {
         if model.accepts(roll, day.orders.jobs, move.slot, job) {
           day.assign(move.slot, job)

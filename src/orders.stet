@@ -16,7 +16,9 @@ pub type Job = stoke(Furnace) | steer(Shutter) | fetch_wood
 
 // `wood` is what was in the shed when the hour began. Wood that's fetched comes back at its end.
 pub type Orders {
+  // The dice as they count for every job, and as they were before the bellows turned any.
   pub readonly roll: Roll,
+  pub readonly as_rolled: Roll,
   pub readonly wood: Size,
   pub readonly owned: Improvements,
   pub readonly jobs: [Job?; hand_size] = [none; hand_size],
@@ -35,7 +37,21 @@ pub type Orders {
     }
   }
 
+  // Only the bellows change a die: one die at most, and by one pip.
+  claim pips_turned(@roll, @as_rolled) <= if @owned.bellows { 1 } else { 0 }
+
 pub type Refusal = not_owned | would_go_out | not_enough_wood
+
+pub table Turn | step: Int {
+  up           | 1
+  down         | -1
+}
+
+pub type TurnRefusal = not_owned | has_a_job | bellows_in_use | no_such_face | turned_already
+
+spec fn pips_turned(roll: Roll, as_rolled: Roll) -> Int {
+  range_list(0, hand_size).sum(slot => (roll[slot] - as_rolled[slot]).abs())
+}
 
 // What a fire burns, as README.md has it.
 spec fn listed_logs(owned: Improvements) -> Int {
@@ -43,7 +59,7 @@ spec fn listed_logs(owned: Improvements) -> Int {
 }
 
 pub fn Orders.new(roll: Roll, wood: Size, owned: Improvements = Improvements {}) -> Orders {
-  Orders { roll, wood, owned }
+  Orders { roll, as_rolled: roll, wood, owned }
 }
 
 pub fn can_stoke(pips: Pips) -> Bool { pips >= min_fire_pips }
@@ -143,6 +159,39 @@ pub fn Orders.take_back(edit self, slot: Slot) {
   @jobs[slot] = none
 }
 
+// The bellows turn an idle die within 1 to 6, if they're free or this turns their die back.
+pub spec fn can_turn(orders: Orders, slot: Slot, turn: Turn) -> Bool {
+  pips = orders.roll[slot] + if turn == :up { 1 } else { -1 }
+  orders.owned.bellows
+    and orders.jobs[slot] is none
+    and 1 <= pips <= 6
+    and (orders.roll == orders.as_rolled or pips == orders.as_rolled[slot])
+}
+
+// Whether this die has gained or lost a pip, and nothing else has changed.
+pub spec fn is_turned(before: Orders, after: Orders, slot: Slot, turn: Turn) -> Bool {
+  change = if turn == :up { 1 } else { -1 }
+  identical(after, Orders { ..before, roll: after.roll }) and every other in 0..hand_size {
+    after.roll[other] == before.roll[other] + if other == slot { change } else { 0 }
+  }
+}
+
+pub fn Orders.turn(edit self, slot: Slot, turn: Turn) {
+  claim succeeds == can_turn(old self, slot, turn)
+  claim (fails :not_owned) == not @owned.bellows
+  claim if succeeds { is_turned(old self, self, slot, turn) } else { identical(self, old self) }
+
+  if not @owned.bellows { fail TurnRefusal.not_owned }
+  if @jobs[slot] is not none { fail TurnRefusal.has_a_job }
+  if @roll != @as_rolled and not @differs_from_roll(slot) { fail TurnRefusal.bellows_in_use }
+
+  pips = Pips.of(@roll[slot] + turn.step) else fail TurnRefusal.no_such_face
+  if (pips - @as_rolled[slot]).abs() > 1 { fail TurnRefusal.turned_already }
+  @roll[slot] = pips
+}
+
+pub fn Orders.differs_from_roll(self, slot: Slot) -> Bool { @roll[slot] != @as_rolled[slot] }
+
 pub fn Orders.is_complete(self) -> Bool {
   claim result == not @jobs.has(none)
 
@@ -169,7 +218,7 @@ pub fn Orders.steer(self, shutters: Shutters) -> Shutters {
 }
 
 pub fn Orders.furnace_dice(self) -> List<Die> {
-  // Each die that stokes a furnace is in that furnace, with the pips that it rolled, and there are
+  // Each die that stokes a furnace is in that furnace, with the pips that it shows, and there are
   // no others.
   claim result.size == @jobs.count(job => job is some(:stoke(_)))
   claim every slot in 0..hand_size {

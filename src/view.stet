@@ -125,6 +125,9 @@ fn handle_play_keys(edit state: App) {
     if is_letter_pressed(key) { state.assign(job) }
   }
 
+  if is_any_pressed([:char('+'), :char('=')]) { state.turn(:up) }
+  if ui.is_pressed(:char('-')) { state.turn(:down) }
+
   // Some terminals send Backspace as Ctrl-H.
   if is_letter_pressed('u') or ui.is_pressed(:backspace) or ui.is_pressed(:char('h'), mods: :ctrl) {
     state.take_back()
@@ -189,12 +192,14 @@ fn draw_footer(edit page: Frame, state: App) {
 
   page.put(0, page_rows - 3, state.notice, paint.warning)
   draw_jobs_on_offer(edit page, state.day.orders.roll[state.selected], state.day.orders.owned)
-  paint.labeled(edit page, 0, page_rows - 1, [
+  var keys: List<(Text, Text)> = [
     ("choose a die", "← →"),
     ("end the hour", "Enter"),
     ("rules", "?"),
     ("quit", "q"),
-  ])
+  ]
+  if state.day.orders.owned.bellows { keys.insert(1, ("turn it", "+ -")) }
+  paint.labeled(edit page, 0, page_rows - 1, keys)
 }
 
 fn draw_jobs_on_offer(edit page: Frame, pips: Pips, owned: Improvements) {

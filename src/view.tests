@@ -506,3 +506,49 @@ test "the porch furnace feeds room 6, by the other furnaces' rules" {
   expect play("abp", owned: owned).1.contains("A fire needs 3 logs")
   expect play("p", day: 2, owned: owned).1.contains(going_out_notice)
 }
+
+test "+, = and - do nothing without the bellows" { expect play(each("+", "=", "-")) == play("") }
+
+fn with_bellows(keys: Str, day: u64 = 2) -> (App, Text) {
+  play(keys, day: day, owned: Improvements { bellows: true })
+}
+
+test "a turned die keeps its place, stays selected and is marked" {
+  (state, screen) = with_bellows("{right}{right}{each("+", "=")}")
+  expect state.day.orders.roll == [1, 2, 6, 5] and state.selected == 2
+  expect screen.contains("╭───────╮╭───────╮╭ was 5 ╮╭───────╮") and screen.contains("This 6:")
+}
+
+test "a turned die counts as its new number for every job" {
+  expect next_heats(with_bellows("+a").1)[0] == 1
+  expect with_bellows("+w").1.contains("Wood 6 → 8")
+  expect with_bellows("+s").1.contains("Room 2 ─── shut")
+  expect with_bellows("{right}-a").1.contains(going_out_notice)
+}
+
+test "a refused turn says why, and changes nothing in the day" {
+  (keys, turn, reason) = each(
+    ("", "-", "below 1 or above 6"),
+    ("{left}+", "+", "below 1 or above 6"),
+    ("+", "+", "only one pip from its roll"),
+    ("{left}-", "-", "only one pip from its roll"),
+    ("+{right}", "-", "only one die"),
+    ("+a", "+", "only one die"),
+    ("w{left}", "+", "has a job"),
+    ("+a{left}", "-", "has a job"),
+  )
+  (before, (state, screen)) = (with_bellows(keys).0, with_bellows("{keys}{turn}"))
+  expect screen.contains(reason) and state.day == before.day and state.selected == before.selected
+}
+
+test "turning a die back frees the bellows, and so does the next hour" {
+  expect with_bellows("+-") == with_bellows("")
+  expect with_bellows("+-{right}+").0.day.orders.roll == [1, 3, 5, 5]
+  expect with_bellows("+wwww\r{right}+", day: 1).0.day.orders.roll == [1, 2, 3, 5]
+}
+
+test "a die stays turned when it's taken back, or a rival sends it back" {
+  expect with_bellows("+au").0.day == with_bellows("+").0.day
+  orders = with_bellows("+sc").0.day.orders
+  expect orders.roll == [2, 2, 5, 5] and orders.jobs == [none, :steer(:across), none, none]
+}
