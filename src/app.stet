@@ -5,16 +5,19 @@ import ./orders {
   Job, Refusal, Slot, Turn, TurnRefusal, can_turn, differs_only_in_jobs, hand_size, is_assigned,
   is_taken_back, is_turned, lacks_furnace, lacks_wood, min_fire_pips, stokes_with_a_one,
 }
+import ./week { Week, is_in_step, is_settled }
 
 pub type Mode = playing | reading_rules | confirming_quit
 
 // The hour that has just ended, which is shown for a moment while its dice move.
-pub data Replay { before: Game, percent: Int = 0 }
+pub data Replay { before: Game, week: Week?, percent: Int = 0 }
 
 // Other modules can change the day only by the methods below, so their claims cover every key.
 pub type App {
   pub readonly day_number: u64,
   pub readonly day: Game,
+  // This is none when a single day is played.
+  pub readonly week: Week? = none,
   pub mode: Mode = :playing,
   pub readonly selected: Slot = 0,
   // The dice that were given jobs this hour, with the latest last.
@@ -24,12 +27,20 @@ pub type App {
   pub readonly replay: Replay? = none,
 }
   claim every slot in 0..hand_size { @day.orders.jobs[slot] is none or @assigned.has(slot) }
+  claim if @week is some(kept) { is_in_step(kept, @day) }
 
 // A day whose number is short enough to pass on to a friend.
 pub fn any_day() -> u64 { u64(1 + Random.below(99_999)) }
 
 pub fn App.new(day_number: u64, owned: Improvements = Improvements {}) -> App {
   App { day_number, day: Game.new(day_number, owned) }
+}
+
+pub fn App.at_dawn(take kept: Week) -> App {
+  proved require not kept.is_evening()
+  claim result.week == kept and identical(result.day, Game.new(kept.day_number(), kept.owned))
+
+  App { ..App.new(kept.day_number(), kept.owned), week: kept }
 }
 
 pub fn App.deal_another_day(edit self) {
@@ -183,14 +194,22 @@ pub fn App.end_hour(edit self) {
     identical(@day, old @day)
   }
 
+  // The accounts change only as the day closes, when its tips go in and its rent comes out.
+  claim if old @week is some(before) and @day.is_over() and not (old @day).is_over() {
+    @week is some(after) and is_settled(before, after, @day.tips())
+  } else {
+    @week == old @week
+  }
+
   if @day.is_over() { return }
   if not @day.orders.is_complete() {
     @select_idle_die()
     return @notice.add("Every die needs a job first. Fetching wood is always allowed.")
   }
 
-  @replay = Replay { before: @day }
+  @replay = Replay { before: @day, week: @week }
   @day.end_hour()
+  if @day.is_over() and edit @week is some(kept) { kept.close_day(@day.tips()) }
   @selected = 0
   @assigned.clear()
 }

@@ -106,6 +106,8 @@ pub fn Game.hour(self) -> Int { @chart.size + 1 }
 pub fn Game.is_over(self) -> Bool { @chart.size >= hours_in_day }
 pub fn Game.shutters(self) -> Shutters { @orders.steer(@old_shutters) }
 
+pub spec fn tips_earned(day: Game) -> Int { day.bathers.sum(bather => tips_due(bather)) }
+
 pub fn Game.tips(self) -> Int {
   claim result == @bathers.sum(bather => tips_due(bather))
 

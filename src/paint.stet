@@ -61,10 +61,10 @@ pub fn centered(edit page: Frame, left: Int, row: Int, width: Int, text: Str, st
 }
 
 // Writes a row of labels, each followed by its value or its key.
-pub fn labeled(edit page: Frame, left: Int, row: Int, items: [(Text, Text)]) {
+pub fn labeled(edit page: Frame, left: Int, row: Int, items: [(Text, Text)], gap: Size = 3) {
   page.put(left, row, "", plain)
   for (label, value) in items {
     page.append("{label} ", faint)
-    page.append("{value}   ", bold)
+    page.append("{value}{" ".repeat(gap)}", bold)
   }
 }

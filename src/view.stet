@@ -12,6 +12,7 @@ import ./improvements { Improvements }
 import ./orders { Job, Slot, can_stoke }
 import ./paint { page_columns, page_rows }
 import ./rules_page
+import ./week { Week, days_in_week }
 
 const job_keys: [(Char, Job); 7] = [
   ('a', :stoke(:a)),
@@ -138,34 +139,43 @@ fn handle_play_keys(edit state: App) {
 
 // Enter does nothing here, so pressing it once too often can't lose the chart.
 fn handle_evening_keys(edit state: App) {
+  if state.week is not none { return }
   if is_letter_pressed('n') { state.deal_another_day() }
   if is_letter_pressed('r') { state = App.new(state.day_number) }
 }
 
 fn page_for(state: App) -> Frame {
   var page = Frame.new((page_columns, page_rows))
-  page.put(0, 0, "DICE UNDER THE BATHHOUSE", paint.fire)
   if state.mode == :reading_rules {
+    draw_title(edit page)
     rules_page.draw(edit page, state.day.orders.owned)
     paint.labeled(edit page, 0, page_rows - 1, [("to the furnaces", "Enter"), ("quit", "q")])
   } else if state.replay is some(replay) {
     day = replay.before
-    draw_hour(edit page, day, selected: none)
+    draw_hour(edit page, day, replay.week, selected: none)
     floor_plan.draw_creeping(edit page, day.dice_in_play(), day.shutters(), replay.percent)
     paint.labeled(edit page, 0, page_rows - 1, [("skip", "any key")])
   } else if state.day.is_over() {
     draw_evening(edit page, state)
   } else {
-    draw_hour(edit page, state.day, state.selected)
+    draw_hour(edit page, state.day, state.week, state.selected)
     draw_footer(edit page, state)
   }
 
   page
 }
 
+fn draw_title(edit page: Frame) { page.put(0, 0, "DICE UNDER THE BATHHOUSE", paint.fire) }
+
 fn draw_evening(edit page: Frame, state: App) {
+  draw_title(edit page)
   paint.labeled(edit page, 27, 0, [("The baths close on day", "{state.day_number}")])
   evening.draw(edit page, state.day)
+  if state.week is some(kept) {
+    paint.labeled(edit page, 0, page_rows - 2, week_status(kept))
+    return paint.labeled(edit page, 0, page_rows - 1, [("rules", "?"), ("quit", "q")])
+  }
+
   paint.labeled(edit page, 0, page_rows - 1, [
     ("a new day", "n"),
     ("this day again", "r"),
@@ -173,12 +183,35 @@ fn draw_evening(edit page: Frame, state: App) {
   ])
 }
 
-fn draw_hour(edit page: Frame, day: Game, selected: Slot?) {
-  paint.labeled(edit page, 27, 0, [
+fn week_status(kept: Week) -> List<(Text, Text)> {
+  rent = if kept.is_lost() {
+    "Rent unpaid"
+  } else if kept.is_evening() {
+    "Rent paid"
+  } else {
+    "Rent"
+  }
+
+  [
+    ("Day", "{kept.today} of {days_in_week}"),
+    ("Purse", "{kept.purse}"),
+    (rent, "{kept.rent_due()}"),
+  ]
+}
+
+fn draw_hour(edit page: Frame, day: Game, its_week: Week?, selected: Slot?) {
+  status: List<(Text, Text)> = [
     ("Hour", "{day.hour()} of {hours_in_day}"),
     ("Wood", "{day.orders.wood} → {day.orders.wood_left()}"),
     ("Tips", "{day.tips()} → {day.tips() + day.forecast_tips()}"),
-  ])
+  ]
+  if its_week is some(kept) {
+    paint.labeled(edit page, 0, 0, week_status(kept) + status, gap: 2)
+  } else {
+    draw_title(edit page)
+    paint.labeled(edit page, 27, 0, status)
+  }
+
   floor_plan.draw(edit page, day)
   hand.draw(edit page, day.orders, selected)
   guest_list.draw(edit page, day)

@@ -1,4 +1,5 @@
 // A week's accounts: the purse, the rent, and what has been bought.
+import ./game { Game }
 import ./improvements { Improvement, Improvements, listed_worth }
 
 pub const days_in_week = 7
@@ -60,6 +61,16 @@ pub fn Week.is_evening(self) -> Bool { @ledger.size == @today }
 pub fn Week.is_lost(self) -> Bool { @is_evening() and @ledger[@today - 1].rent == 0 }
 pub fn Week.is_over(self) -> Bool { @is_lost() or @ledger.size == days_in_week }
 pub fn Week.is_between_days(self) -> Bool { @is_evening() and not @is_over() }
+
+// Whether the day is in the ledger just if it has ended, and until then is played with what's
+// owned.
+pub spec fn is_in_step(week: Week, day: Game) -> Bool {
+  if week.is_evening() {
+    day.is_over() and week.ledger[week.today - 1].tips == game.tips_earned(day)
+  } else {
+    not day.is_over() and day.orders.owned == week.owned
+  }
+}
 
 // Whether the tips have gone in, and the rent has come out if that left enough.
 pub spec fn is_settled(before: Week, after: Week, tips: Int) -> Bool {
