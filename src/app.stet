@@ -1,11 +1,11 @@
 // The state of the interface, and what the player can do to it.
 import ./game { Game, differs_only_in_orders }
-import ./improvements { Improvements }
+import ./improvements { Improvement, Improvements }
 import ./orders {
   Job, Refusal, Slot, Turn, TurnRefusal, can_turn, differs_only_in_jobs, hand_size, is_assigned,
   is_taken_back, is_turned, lacks_furnace, lacks_wood, min_fire_pips, stokes_with_a_one,
 }
-import ./week { Week, is_in_step, is_settled }
+import ./week { Week, can_buy, is_bought, is_in_step, is_settled }
 
 pub type Mode = playing | reading_rules | confirming_quit
 
@@ -19,6 +19,8 @@ pub type App {
   // This is none when a single day is played.
   pub readonly week: Week? = none,
   pub mode: Mode = :playing,
+  // Whether a week's evening shows the market in place of the chart.
+  pub is_at_market: Bool = false,
   pub readonly selected: Slot = 0,
   // The dice that were given jobs this hour, with the latest last.
   pub readonly assigned: List<Slot> = [],
@@ -31,6 +33,12 @@ pub type App {
 
 // A day whose number is short enough to pass on to a friend.
 pub fn any_day() -> u64 { u64(1 + Random.below(99_999)) }
+
+fn any_day_but(played: u64) -> u64 {
+  var number = any_day()
+  while number == played { number = any_day() }
+  number
+}
 
 pub fn App.new(day_number: u64, owned: Improvements = Improvements {}) -> App {
   App { day_number, day: Game.new(day_number, owned) }
@@ -46,9 +54,7 @@ pub fn App.at_dawn(take kept: Week) -> App {
 pub fn App.deal_another_day(edit self) {
   claim @day_number != old @day_number and @day.chart.is_empty()
 
-  var number = any_day()
-  while number == @day_number { number = any_day() }
-  self = App.new(number)
+  self = App.new(any_day_but(@day_number))
 }
 
 pub fn App.has_progress_to_lose(self) -> Bool { @day.hour() > 1 and not @day.is_over() }
@@ -212,4 +218,51 @@ pub fn App.end_hour(edit self) {
   if @day.is_over() and edit @week is some(kept) { kept.close_day(@day.tips()) }
   @selected = 0
   @assigned.clear()
+}
+
+// Buys an improvement, or says why it can't.
+pub fn App.buy(edit self, improvement: Improvement) {
+  claim identical(@day, old @day)
+  claim if old @week is some(before) {
+    if can_buy(before, improvement) {
+      @week is some(after) and is_bought(before, after, improvement)
+    } else {
+      identical(self, App { ..old self, notice: @notice }) and not @notice.is_empty()
+    }
+  }
+
+  edit kept = @week else return
+  kept.buy(improvement) catch refusal {
+    return @notice.add(purchase_notice(refusal, improvement, kept.purse))
+  }
+}
+
+fn purchase_notice(refusal: week.Refusal, improvement: Improvement, purse: Int) -> Text {
+  name = improvement.title.lower_ascii()
+  match refusal {
+    :market_closed => "The market has nothing to sell now."
+    :already_owned => "You already own the {name}."
+    :not_enough_coins =>
+      "You can't afford the {name}: you need {improvement.price} coins, and have {purse}."
+  }
+}
+
+// Goes on from a week's evening to its next day, or to a new week if this one is over.
+pub fn App.begin_next_day(edit self) {
+  claim if old @week is some(before) and before.is_evening() {
+    @week is some(after)
+      and identical(@day, Game.new(after.day_number(), after.owned))
+      and if before.is_over() {
+        after == Week.new(after.first_day) and after.first_day != before.first_day
+      } else {
+        week.is_next_morning(before, after)
+      }
+  } else {
+    identical(self, old self)
+  }
+
+  var kept = @week else return
+  if not kept.is_evening() { return }
+  if kept.is_over() { kept = Week.new(any_day_but(kept.first_day)) } else { kept.begin_next_day() }
+  self = App.at_dawn(kept)
 }

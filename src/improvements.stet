@@ -1,10 +1,10 @@
 // What tips can buy in a week. A single day is played with none of it.
 import ./hypocaust { Furnace }
 
-pub table Improvement | title: Str      | price: Size {
-  woodshed            | "Woodshed"      | 10
-  porch_furnace       | "Porch furnace" | 20
-  bellows             | "Bellows"       | 35
+pub table Improvement | key: Char | title: Str      | price: Size | effect: Str {
+  woodshed            | '1'       | "Woodshed"      | 10          | "Every fire burns 2 logs."
+  porch_furnace       | '2'       | "Porch furnace" | 20          | "A third furnace, key p, feeds room 6."
+  bellows             | '3'       | "Bellows"       | 35          | "+ and - turn one die an hour by a pip."
 }
 
 // Those that the player owns.

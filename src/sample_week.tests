@@ -1,6 +1,8 @@
 // Ways to play the week that begins with day 1. Each word is the keys of one hour.
 
-// This wins, with the bellows from the first evening and the other improvements from the second.
+// These win, if each evening has its purchases.
+pub const winning_purchases: [Str; 7] = ["3", "12", "", "", "", "", ""]
+
 pub const winning_days: [Str; 7] = [
   "wwab wwwa wwab wwab wwwc wwba wabs wwab cwba awsb wwba wwwa",
   "ww+aw +swca ww+ab cbwa wc+ab ecbw +sawb wwb+a s+wab ewbw -swwa wa+bw",

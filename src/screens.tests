@@ -27,3 +27,24 @@ pub fn Screen.text_at(self, column: Int, row: Int, width: Int) -> Text {
 }
 
 pub fn Screen.style_at(self, column: Int, row: Int) -> Style { @rows[row][column].style }
+
+// The dice and the sum that each room shows after this label, read from the screen alone.
+pub fn rows_labeled(screen: Str, label: Str) -> List<(List<Int>, Int)> {
+  var rows = List<(List<Int>, Int)>()
+  for cell in screen.split_text("│") {
+    rest = cell.strip_prefix(label) else continue
+    (faces, sum) = (rest[..rest.size - 2], rest[rest.size - 2..].trim())
+    pips = faces.bytes.filter(byte => byte.is_digit()).map(digit => Int(digit - '0'))
+    rows.push((pips, sum.to_int() else panic("no sum in {cell}")))
+  }
+
+  rows
+}
+
+// The heats of rooms 1 to 6. The screen has the odd rooms above the even ones.
+pub fn heats_labeled(screen: Str, label: Str) -> List<Int> {
+  rows = rows_labeled(screen, label)
+  [0, 3, 1, 4, 2, 5].map(at => rows[at].1)
+}
+
+pub fn next_heats(screen: Str) -> List<Int> { heats_labeled(screen, "next") }

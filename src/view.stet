@@ -8,7 +8,8 @@ import ./game { Game, hours_in_day }
 import ./guest_list
 import ./hand
 import ./hypocaust { Pips }
-import ./improvements { Improvements }
+import ./improvements { Improvement, Improvements }
+import ./market
 import ./orders { Job, Slot, can_stoke }
 import ./paint { page_columns, page_rows }
 import ./rules_page
@@ -139,9 +140,20 @@ fn handle_play_keys(edit state: App) {
 
 // Enter does nothing here, so pressing it once too often can't lose the chart.
 fn handle_evening_keys(edit state: App) {
-  if state.week is not none { return }
+  if state.week is not none { return handle_market_keys(edit state) }
   if is_letter_pressed('n') { state.deal_another_day() }
   if is_letter_pressed('r') { state = App.new(state.day_number) }
+}
+
+fn handle_market_keys(edit state: App) {
+  if is_letter_pressed('m') { state.is_at_market = not state.is_at_market }
+  if not state.is_at_market { return }
+
+  for improvement in Improvement.all {
+    if ui.is_pressed(:char(improvement.key)) { state.buy(improvement) }
+  }
+
+  if is_letter_pressed('n') { state.begin_next_day() }
 }
 
 fn page_for(state: App) -> Frame {
@@ -155,6 +167,8 @@ fn page_for(state: App) -> Frame {
     draw_hour(edit page, day, replay.week, selected: none)
     floor_plan.draw_creeping(edit page, day.dice_in_play(), day.shutters(), replay.percent)
     paint.labeled(edit page, 0, page_rows - 1, [("skip", "any key")])
+  } else if state.is_at_market and state.week is some(kept) {
+    draw_market(edit page, kept)
   } else if state.day.is_over() {
     draw_evening(edit page, state)
   } else {
@@ -162,6 +176,7 @@ fn page_for(state: App) -> Frame {
     draw_footer(edit page, state)
   }
 
+  page.put(0, page_rows - 3, state.notice, paint.warning)
   page
 }
 
@@ -173,12 +188,29 @@ fn draw_evening(edit page: Frame, state: App) {
   evening.draw(edit page, state.day)
   if state.week is some(kept) {
     paint.labeled(edit page, 0, page_rows - 2, week_status(kept))
-    return paint.labeled(edit page, 0, page_rows - 1, [("rules", "?"), ("quit", "q")])
+    return paint.labeled(edit page, 0, page_rows - 1, [
+      ("market", "m"),
+      ("rules", "?"),
+      ("quit", "q"),
+    ])
   }
 
   paint.labeled(edit page, 0, page_rows - 1, [
     ("a new day", "n"),
     ("this day again", "r"),
+    ("quit", "q"),
+  ])
+}
+
+fn draw_market(edit page: Frame, kept: Week) {
+  draw_title(edit page)
+  page.put(27, 0, "The market", paint.bold)
+  market.draw(edit page, kept)
+  paint.labeled(edit page, 0, page_rows - 2, week_status(kept))
+  paint.labeled(edit page, 0, page_rows - 1, [
+    (if kept.is_over() { "a new week" } else { "the next day" }, "n"),
+    ("back to the chart", "m"),
+    ("rules", "?"),
     ("quit", "q"),
   ])
 }
@@ -223,7 +255,6 @@ fn draw_footer(edit page: Frame, state: App) {
     return paint.labeled(edit page, 0, page_rows - 1, [("quit", "y"), ("stay", "n")])
   }
 
-  page.put(0, page_rows - 3, state.notice, paint.warning)
   draw_jobs_on_offer(edit page, state.day.orders.roll[state.selected], state.day.orders.owned)
   var keys: List<(Text, Text)> = [
     ("choose a die", "← →"),

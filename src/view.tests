@@ -1,6 +1,7 @@
 // A Session runs the view with no terminal. Day 1 begins with the dice 3, 4, 4 and 5, and day 2
 // with 1, 2, 5 and 5.
 import clock { FakeRandom }
+import ./screens { next_heats, rows_labeled }
 
 const left = "\x1b[D"
 const right = "\x1b[C"
@@ -81,12 +82,6 @@ test "a fire with no wood is refused, with the reason" {
 }
 
 const going_out_notice = "A 1 would go out before it reached a room."
-
-// The forecast heats of rooms 1 to 6. The screen has the odd rooms above the even ones.
-fn next_heats(screen: Str) -> List<Int> {
-  rows = rows_labeled(screen, "next")
-  [0, 3, 1, 4, 2, 5].map(at => rows[at].1)
-}
 
 test "a furnace refuses a 1, with the reason, and the 1 stays selected" {
   (state, screen) = play(each("a", "b", "ab"), day: 2)
@@ -418,19 +413,6 @@ test "however soon a key follows Enter, a die that the screen offers is the one 
       expect not screen.contains("This ") and not screen.contains(" ▲ ")
     }
   }
-}
-
-// The dice and the sum that each room shows after this label, read from the screen alone.
-fn rows_labeled(screen: Str, label: Str) -> List<(List<Int>, Int)> {
-  var rows = List<(List<Int>, Int)>()
-  for cell in screen.split_text("│") {
-    rest = cell.strip_prefix(label) else continue
-    (faces, sum) = (rest[..rest.size - 2], rest[rest.size - 2..].trim())
-    pips = faces.bytes.filter(byte => byte.is_digit()).map(digit => Int(digit - '0'))
-    rows.push((pips, sum.to_int() else panic("no sum in {cell}")))
-  }
-
-  rows
 }
 
 type KeyIndex = Int where 0 <= it < 9

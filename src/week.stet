@@ -129,10 +129,13 @@ pub fn Week.buy(edit self, improvement: Improvement) {
   @owned.add(improvement)
 }
 
+pub spec fn is_next_morning(before: Week, after: Week) -> Bool {
+  after.today == before.today + 1 and identical(after, Week { ..before, today: after.today })
+}
+
 pub fn Week.begin_next_day(edit self) {
   proved require @is_between_days()
-  claim @today == old @today + 1 and @first_day == old @first_day
-  claim @purse == old @purse and @owned == old @owned and @ledger == old @ledger
+  claim is_next_morning(old self, self)
 
   @today += 1
 }
