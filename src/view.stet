@@ -160,7 +160,7 @@ fn page_for(state: App) -> Frame {
   var page = Frame.new((page_columns, page_rows))
   if state.mode == :reading_rules {
     draw_title(edit page)
-    rules_page.draw(edit page, state.day.orders.owned)
+    rules_page.draw(edit page, state.week)
     paint.labeled(edit page, 0, page_rows - 1, [("to the furnaces", "Enter"), ("quit", "q")])
   } else if state.replay is some(replay) {
     day = replay.before

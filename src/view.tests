@@ -358,7 +358,7 @@ test "the rules give the numbers that the game plays by" {
   expect rules.contains("for 12 hours. Each hour, give 4 dice") and rules.contains("Burn 3 logs")
   expect rules.contains("Takes a 2 or more. Burn 3 logs to heat room 1 (A) or 2 (B).")
   expect rules.contains("stay 3 hours. Each hour they walk up to 2\ndoors")
-  expect rules.contains("one of its 2 seats")
+  expect rules.contains("one of its 2 seats") and rules.contains("--week FILE")
   expect rules.contains("cool 1-3   tips 1 an hour, or 2 at exactly 2")
   expect rules.contains("warm 4-6   tips 2 an hour, or 3 at exactly 5")
   expect rules.contains("hot  7-9   tips 3 an hour, or 4 at exactly 8")
@@ -469,11 +469,10 @@ test "a whole screen, with every kind of shutter and of bather" {
     """
 }
 
-test "with the woodshed a fire burns 2 logs, and the notice and the rules say so" {
+test "with the woodshed a fire burns 2 logs, and the notice says so" {
   owned = Improvements { woodshed: true }
   expect play("ab", owned: owned).1.contains("Wood 6 → 2")
   expect play("csab\r{left}a{left}{left}b", owned: owned).1.contains("A fire needs 2 logs")
-  expect play("?", owned: owned).1.contains("Burn 2 logs")
 }
 
 test "p does nothing without the porch furnace, even with a 1" {

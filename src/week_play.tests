@@ -191,3 +191,25 @@ test "a week is won with 31 coins, and the next begins with nothing" {
   expect player.press("n").starts_with("Day 1 of 7  Purse 0  Rent 25  Hour 1 of")
   expect player.state.day.orders.owned == Improvements {}
 }
+
+test "the rules explain the week, and follow each purchase at once" {
+  var rich = Week.new(1)
+  rich.close_day(144)
+  rich.begin_next_day()
+
+  var player = Player(rich)
+  _ = player.play(idle_day)
+  bought = "{each("", "1")}{each("", "2")}{each("", "3")}"
+  rules = player.press("m{bought}{each("", "n")}?")
+  expect rules.contains(if bought.contains("1") { "Burn 2 logs" } else { "Burn 3 logs" })
+  expect rules.contains("to heat room 6 (P).") == bought.contains("2")
+  expect rules.contains("a pip, before it has a job.") == bought.contains("3")
+  expect rules.contains("is final until you press Enter.")
+  expect rules.lines().filter(line => line != "").last_items(5).join("\n") == """
+    A week has 7 days. Each night your tips go in the purse, and the rent comes out:
+    25, 40, 55, 70, 85, 100, 115. Fall short, and the week is lost. Pay them all to
+    win, and the purse is your score. The market (m, at closing) sells improvements
+    that last the week. It's saved at each dawn, hour's end and purchase.
+    to the furnaces Enter   quit q
+    """
+}
