@@ -1,4 +1,5 @@
 // One day at the baths. A round of the game is one of the day's hours.
+import bytes { Bytes }
 import random
 import ./bathers { Bather, Liking, Soak, choose_rooms, listed_tip, tips_due }
 import ./hypocaust { Die, Heats, Room, Shutters }
@@ -40,6 +41,8 @@ pub type Game {
 
   // These bounds are loose. They only serve to show that no sum can overflow.
   claim @orders.wood <= 6 + 24 * @chart.size and @floor.size <= 2 + 4 * @chart.size
+
+pub Game is Bytes
 
 spec fn keep_to_timetable(guests: [Bather]) -> Bool {
   guests.size <= 12 and every at, guest in guests {

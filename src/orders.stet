@@ -1,4 +1,5 @@
 // The dice that were rolled this hour, and the job that each has been given so far.
+import bytes { Bytes }
 import ./hypocaust { Die, Furnace, Pips, Shutter, Shutters }
 import ./improvements { Improvements }
 
@@ -39,6 +40,8 @@ pub type Orders {
 
   // Only the bellows change a die: one die at most, and by one pip.
   claim pips_turned(@roll, @as_rolled) <= if @owned.bellows { 1 } else { 0 }
+
+pub Orders is Bytes
 
 pub type Refusal = not_owned | would_go_out | not_enough_wood
 

@@ -1,4 +1,5 @@
 // A week's accounts: the purse, the rent, and what has been bought.
+import bytes { Bytes }
 import ./game { Game }
 import ./improvements { Improvement, Improvements, listed_worth }
 
@@ -35,6 +36,8 @@ pub type Week {
     entry.rent == listed_rent(at + 1)
       or (entry.rent == 0 and at + 1 == @today and @purse < listed_rent(@today))
   }
+
+pub Week is Bytes
 
 pub type Refusal = market_closed | already_owned | not_enough_coins
 
