@@ -5,9 +5,13 @@ import ./orders {
   Job, Refusal, Slot, Turn, TurnRefusal, can_turn, differs_only_in_jobs, hand_size, is_assigned,
   is_taken_back, is_turned, lacks_furnace, lacks_wood, min_fire_pips, stokes_with_a_one,
 }
+import ./save { Saved }
 import ./week { Week, can_buy, is_bought, is_in_step, is_settled }
 
 pub type Mode = playing | reading_rules | confirming_quit
+
+// Whether a week has changed and is to be saved, or else how its latest save went.
+pub type Saving = due | done | failed(reason: Text)
 
 // The hour that has just ended, which is shown for a moment while its dice move.
 pub data Replay { before: Game, week: Week?, percent: Int = 0 }
@@ -18,6 +22,7 @@ pub type App {
   pub readonly day: Game,
   // This is none when a single day is played.
   pub readonly week: Week? = none,
+  pub saving: Saving = :done,
   pub mode: Mode = :playing,
   // Whether a week's evening shows the market in place of the chart.
   pub is_at_market: Bool = false,
@@ -49,6 +54,12 @@ pub fn App.at_dawn(take kept: Week) -> App {
   claim result.week == kept and identical(result.day, Game.new(kept.day_number(), kept.owned))
 
   App { ..App.new(kept.day_number(), kept.owned), week: kept }
+}
+
+pub fn App.resume(saved: Saved) -> App {
+  claim result.week == saved.week and identical(result.day, saved.day)
+
+  App { day_number: saved.week.day_number(), day: saved.day, week: saved.week }
 }
 
 pub fn App.deal_another_day(edit self) {
@@ -196,6 +207,7 @@ pub fn App.end_hour(edit self) {
   claim if (old @day.chart).size < 12 and not (old @day.orders.jobs).has(none) {
     @day.chart == old @day.chart + [(old @day).forecast().heats]
       and identical(@day, after_hour(old @day))
+      and (@week is none or @saving == :due)
   } else {
     identical(@day, old @day)
   }
@@ -215,7 +227,11 @@ pub fn App.end_hour(edit self) {
 
   @replay = Replay { before: @day, week: @week }
   @day.end_hour()
-  if @day.is_over() and edit @week is some(kept) { kept.close_day(@day.tips()) }
+  if edit @week is some(kept) {
+    if @day.is_over() { kept.close_day(@day.tips()) }
+    @saving = :due
+  }
+
   @selected = 0
   @assigned.clear()
 }
@@ -225,7 +241,7 @@ pub fn App.buy(edit self, improvement: Improvement) {
   claim identical(@day, old @day)
   claim if old @week is some(before) {
     if can_buy(before, improvement) {
-      @week is some(after) and is_bought(before, after, improvement)
+      @week is some(after) and is_bought(before, after, improvement) and @saving == :due
     } else {
       identical(self, App { ..old self, notice: @notice }) and not @notice.is_empty()
     }
@@ -235,6 +251,8 @@ pub fn App.buy(edit self, improvement: Improvement) {
   kept.buy(improvement) catch refusal {
     return @notice.add(purchase_notice(refusal, improvement, kept.purse))
   }
+
+  @saving = :due
 }
 
 fn purchase_notice(refusal: week.Refusal, improvement: Improvement, purse: Int) -> Text {
@@ -251,6 +269,7 @@ fn purchase_notice(refusal: week.Refusal, improvement: Improvement, purse: Int) 
 pub fn App.begin_next_day(edit self) {
   claim if old @week is some(before) and before.is_evening() {
     @week is some(after)
+      and @saving == :due
       and identical(@day, Game.new(after.day_number(), after.owned))
       and if before.is_over() {
         after == Week.new(after.first_day) and after.first_day != before.first_day
@@ -265,4 +284,5 @@ pub fn App.begin_next_day(edit self) {
   if not kept.is_evening() { return }
   if kept.is_over() { kept = Week.new(any_day_but(kept.first_day)) } else { kept.begin_next_day() }
   self = App.at_dawn(kept)
+  @saving = :due
 }

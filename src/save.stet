@@ -6,6 +6,7 @@ import ./week { Week, is_in_step }
 
 pub type Saved { pub readonly week: Week, pub readonly day: Game }
   claim is_in_step(@week, @day)
+  claim @day.orders.jobs == [none; 4]
 
 Saved is Bytes { is_saved = true }
 
@@ -13,6 +14,7 @@ const checksum_size = 4
 
 pub fn Saved.new(take kept: Week, take day: Game) -> Saved {
   proved require is_in_step(kept, day)
+  require day.orders.jobs == [none; 4]  // A week is saved only between hours.
 
   Saved { week: kept, day }
 }

@@ -25,8 +25,6 @@ const job_keys: [(Char, Job); 7] = [
   ('s', :steer(:shut)),
 ]
 
-const quit_question = "Leave the fires? This day won't be saved."
-
 const replay_tick = 30ms
 const replay_percent_per_tick = 5
 
@@ -51,12 +49,22 @@ pub fn show(edit state: App) {
 
 fn show_in_small_terminal(state: App) {
   if state.mode == :confirming_quit {
-    ui.text(quit_question, paint.warning)
+    ui.text(quit_question(state), paint.warning)
     ui.text("quit y   stay n")
   } else {
     ui.text(
       "The baths need a terminal of {page_columns} by {page_rows}. Enlarge this one, or press q to quit."
     )
+  }
+}
+
+fn quit_question(state: App) -> Str {
+  if state.week is none {
+    "Leave the fires? This day won't be saved."
+  } else if state.saving is :failed(_) {
+    "Leave the fires? Saving failed, so only the last good save will be kept."
+  } else {
+    "Leave the fires? The week is saved up to the start of this hour."
   }
 }
 
@@ -176,8 +184,17 @@ fn page_for(state: App) -> Frame {
     draw_footer(edit page, state)
   }
 
-  page.put(0, page_rows - 3, state.notice, paint.warning)
+  page.put(0, page_rows - 3, warning_for(state), paint.warning)
   page
+}
+
+// A failed save is shown until one succeeds, since the next key would clear a notice unread.
+fn warning_for(state: App) -> Text {
+  if state.saving is :failed(reason) and state.notice.is_empty() and state.mode != :reading_rules {
+    "Couldn't save the week ({reason}). Will try again."
+  } else {
+    state.notice
+  }
 }
 
 fn draw_title(edit page: Frame) { page.put(0, 0, "DICE UNDER THE BATHHOUSE", paint.fire) }
@@ -251,7 +268,7 @@ fn draw_hour(edit page: Frame, day: Game, its_week: Week?, selected: Slot?) {
 
 fn draw_footer(edit page: Frame, state: App) {
   if state.mode == :confirming_quit {
-    page.put(0, page_rows - 2, "Leave the fires? This day won't be saved.", paint.warning)
+    page.put(0, page_rows - 2, quit_question(state), paint.warning)
     return paint.labeled(edit page, 0, page_rows - 1, [("quit", "y"), ("stay", "n")])
   }
 

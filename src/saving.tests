@@ -1,0 +1,167 @@
+// Plays weeks through the real main, on a simulated machine with a terminal and a disk.
+import tasks
+import extra/tui
+import server/scenarios { HostProcess, main_host, read_file_bytes, start_command, write_file }
+import ./main as program
+import ./sample_week { idle_day, keys_for, winning_days, winning_purchases }
+import ./screens { heats_labeled }
+
+fn on_a_machine(scene: fn()) { scenarios.run(program.main, autostart: false, scene) }
+
+// Types the keys, and returns the screen once it has come to rest.
+fn press(run: HostProcess, keys: Str) -> Text {
+  run.type_text(keys)
+  _ = tasks.sleep(5s)
+  var pane = tui.Pane.new(80, 24, 0)
+  _ = pane.push(run.terminal_output().bytes)
+  pane.frame(0).text()
+}
+
+// Starts the program, and gets past the rules.
+fn come_back(options: Str = "") -> HostProcess {
+  run = start_command("--week baths {options}", has_terminal: true)
+  expect press(run, "").contains("You tend the fires")
+  run.type_text("\r")
+  run
+}
+
+fn new_week() -> HostProcess { come_back("--day 1") }
+
+fn quit(run: HostProcess, keys: Str = "q") {
+  run.type_text(keys)
+  expect run.wait_for_exit(5s) == 0
+}
+
+test "after a kill, play goes on from the start of the hour, to the same chart" with scenarios {
+  on_a_machine(() => {
+    killed = new_week()
+    _ = press(killed, "wwab\rw")
+    killed.signal(:kill)
+
+    run = come_back()
+    screen = press(run, "")
+    expect screen.contains("Hour 2 of 12  Wood 7 → 7  Tips 2 →")
+    expect heats_labeled(screen, "now") == [3, 4, 4, 2, 0, 0]
+    expect press(run, "wwww").lines()[20].starts_with("   +1       +1       +3       +5")
+
+    chart = press(run, "uuuu{keys_for(winning_days[0].trim_prefix("wwab "))}")
+    unbroken = start_command("--week other --day 1", has_terminal: true)
+    _ = press(unbroken, "")
+    expect chart.contains("67 coins in tips")
+    expect chart == press(unbroken, "\r{keys_for(winning_days[0])}")
+  })
+}
+
+test "coming back to an evening, however often, counts nothing twice" with scenarios {
+  on_a_machine(() => {
+    quit(new_week(), "{keys_for(winning_days[0])}m3q")
+    saved = read_file_bytes("baths")
+    quit(come_back())
+
+    run = come_back()
+    expect press(run, "").contains("67 coins in tips")
+    market = press(run, "m")
+    expect market.contains("Purse\n    1      67      25      35       7\n\n")
+    expect market.contains("35 coins  owned") and market.contains("Purse 7 ")
+    expect read_file_bytes("baths") == saved
+  })
+}
+
+test "a lost week stays lost, until n puts a new one in its file" with scenarios {
+  on_a_machine(() => {
+    first = new_week()
+    market = press(first, "{keys_for(idle_day)}m")
+    expect market.contains("You fell 22 coins short") and market.contains("Purse 3 ")
+    quit(first)
+
+    second = come_back()
+    expect press(second, "m") == market
+    dawn = press(second, "n")
+    expect dawn.starts_with("Day 1 of 7  Purse 0 ")
+    quit(second)
+    expect press(come_back(), "") == dawn
+  })
+}
+
+test "a week that's killed at every dawn and evening is still won with 31 coins" with scenarios {
+  on_a_machine(() => {
+    var run = new_week()
+    for index, hours in winning_days {
+      _ = press(run, "{keys_for(hours)}m{winning_purchases[index]}")
+      run.signal(:kill)
+      run = come_back()
+      if index == 6 { break }
+
+      dawn = press(run, "mn")
+      _ = press(run, "+w")
+      run.signal(:kill)
+      run = come_back()
+      expect press(run, "") == dawn
+    }
+
+    expect press(run, "m").contains("You won the week! Your score is 31 coins.")
+  })
+}
+
+fn expect_refused(file: Str, options: Str, reason: Str) {
+  before = read_file_bytes(file)
+  run = start_command("--week {file} {options}", has_terminal: true)
+  expect run.wait_for_exit(5s) == 1 and read_file_bytes(file) == before
+  expect run.terminal_output().contains(reason) and not run.terminal_output().contains("\x1b")
+}
+
+test "a file or a day that won't do is refused before the screen opens" with scenarios {
+  on_a_machine(() => {
+    quit(new_week(), "{keys_for(winning_days[0])}m3q")
+    whole = read_file_bytes("baths") else panic("it wasn't saved")
+    for contents in ["hello".bytes, "".bytes, whole[..whole.size / 2]] {
+      write_file("bad", contents)
+      expect_refused("bad", "", "isn't a whole saved week")
+    }
+
+    expect_refused("nowhere/baths", "", "no such file or folder")
+    expect_refused("baths", "--day 1", "already exists")
+    expect_refused("new", "--day 18446744073709551610", "too large")
+    expect_refused("new", "--day 18446744073709551616", "too large")
+    expect start_command("--day 18446744073709551616").wait_for_exit(5s) == 2
+
+    main_host().edit_disk(disk => disk.denied = ["baths"])
+    expect_refused("baths", "", "can't open the week")
+  })
+}
+
+test "the largest first day is accepted, and can be come back to" with scenarios {
+  on_a_machine(() => {
+    quit(come_back("--day 18446744073709551609"))
+    expect press(come_back(), keys_for(idle_day)).contains("close on day 18446744073709551609")
+  })
+}
+
+test "a failed save is shown until the next one works, and play goes on" with scenarios {
+  on_a_machine(() => {
+    run = new_week()
+    expect press(run, "wwww\rq").contains("The week is saved up to the start of this hour.")
+    saved = read_file_bytes("baths")
+
+    main_host().edit_disk(disk => disk.free_bytes = 0)
+    screen = press(run, "nwwww\rw")
+    expect screen.contains("Hour 3 of") and screen.lines()[21].starts_with("Couldn't save the week")
+    expect press(run, "q").contains("Saving failed, so only the last good save will be kept.")
+    expect read_file_bytes("baths") == saved
+
+    main_host().edit_disk(disk => disk.free_bytes = 1_000_000)
+    expect not press(run, "nwww\r").contains("Couldn't save")
+    quit(run, "qy")
+    expect press(come_back(), "").contains("Hour 4 of")
+  })
+}
+
+test "a single day writes nothing" with scenarios {
+  on_a_machine(() => {
+    run = start_command("--day 1", has_terminal: true)
+    _ = press(run, "")
+    expect press(run, "\r{keys_for(winning_days[0])}m").contains("67 coins in tips")
+    quit(run)
+    main_host().edit_disk(disk => { expect disk.files.is_empty() })
+  })
+}
