@@ -165,3 +165,58 @@ test "a single day writes nothing" with scenarios {
     main_host().edit_disk(disk => { expect disk.files.is_empty() })
   })
 }
+
+// Whether it's the start of one of these hours.
+fn is_at_hour(screen: Str, hours: [Int]) -> Bool {
+  hours.any(hour => screen.starts_with("Day 1 of 7  Purse 0  Rent 25  Hour {hour} of"))
+}
+
+test "whatever fails as a week begins and an hour ends, any file that's left opens" with scenarios {
+  on_a_machine(() => {
+    simulate(() => {
+      run = start_command("--week baths --day 1", has_terminal: true)
+      _ = press(run, "")
+      _ = press(run, "\rwwab\r")
+      run.signal(:kill)
+    })
+
+    expect is_at_hour(press(come_back(), ""), [1, 2])
+  })
+}
+
+test "whatever fails at closing or at the market, the purse counts each thing once" with scenarios {
+  set_time_limit(120s)
+  on_a_machine(() => {
+    run = new_week()
+    _ = press(run, keys_for(winning_days[0]).trim_suffix("\r "))
+    simulate(() => {
+      _ = press(run, "\r m3n")
+      run.signal(:kill)
+    })
+
+    screen = press(come_back(), "m")
+    expect is_at_hour(screen, [12])
+      or (screen.contains("Purse 42 ") and not screen.contains("owned"))
+      or (screen.contains("Purse 7 ") and screen.contains("35 coins  owned"))
+      or (screen.starts_with("Day 2 of 7  Purse 7 ") and screen.contains("turn it + -"))
+  })
+}
+
+test "two programs on one file leave the week of the one that saved last" with scenarios {
+  on_a_machine(() => {
+    first = new_week()
+    _ = press(first, keys_for(winning_days[0]))
+    second = come_back()
+    first.type_text("m3")
+    expect press(second, "m2").contains("Purse 22 ") and press(first, "").contains("Purse 7 ")
+
+    market = press(come_back(), "m")
+    expect market.count("owned") == 1
+    expect market.contains(
+      if market.contains("35 coins  owned") { "Purse 7 " } else { "Purse 22 " }
+    )
+
+    latest = press(second, "1")
+    expect press(come_back(), "m") == latest
+  })
+}

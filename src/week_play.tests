@@ -1,12 +1,13 @@
 // Plays weeks by key, with no terminal and no file.
 import extra/term_ui as ui
-import ./app { App }
+import ./app { App, Saving }
 import ./game { Game }
 import ./improvements { Improvements }
 import ./sample_week { idle_day, keys_for, winning_days, winning_purchases }
+import ./save { Saved }
 import ./screens { next_heats }
 import ./view
-import ./week { Week }
+import ./week { FirstDay, Week }
 
 const left = "\x1b[D"
 const right = "\x1b[C"
@@ -212,4 +213,64 @@ test "the rules explain the week, and follow each purchase at once" {
     that last the week. It's saved at each dawn, hour's end and purchase.
     to the furnaces Enter   quit q
     """
+}
+
+test "q asks in the same hours of a week as of a single day" {
+  var player = first_evening()
+  hours_ended = each(0..=12)
+  screen = player.press("n{"wwww\r ".repeat(hours_ended)}{each("", "m", "?")}q")
+  should_ask = 1 <= hours_ended <= 11
+  expect screen.contains("Leave the fires?") == should_ask
+    and player.session.has_quit() != should_ask
+}
+
+test "a week's question can be read whole at every size down to 30 by 6" {
+  (saving, kept) = each(
+    (Saving.done, "The week is saved up to the start of this hour."),
+    (Saving.failed("full"), "Saving failed, so only the last good save will be kept."),
+  )
+  var player = Player()
+  _ = player.press("wwww\rq")
+  player.state.saving = saving
+  for columns in 30..=81 {
+    for rows in 6..=25 {
+      player.session.resize((columns, rows))
+      expect player.press("")
+        .words()
+        .list()
+        .join(" ")
+        .contains("Leave the fires? {kept} quit y stay n")
+    }
+  }
+}
+
+test "a failed save is shown during the replay, on the chart and in the market" {
+  var player = Player()
+  _ = player.press("{"wwww\r".repeat(12)}{each("", " ", " m")}")
+  player.state.saving = :failed("the disk is full")
+  expect player.press("").contains("Couldn't save the week (the disk is full). Will try again.")
+}
+
+type KeyIndex = Int where 0 <= it < 16
+
+test "whatever is typed, a week that's saved and opened again plays on as one that never was" (
+  first_day: FirstDay,
+  hours: [[KeyIndex; 5]; 16],
+) {
+  set_time_limit(120s)
+  keys = ["a", "b", "p", "e", "c", "s", "u", "+", "-", right, "m", "1", "2", "3", "n", "r"]
+  var rich = Week.new(first_day)
+  rich.close_day(144)
+  rich.begin_next_day()
+
+  var steady = Player(rich), restless = Player(rich)
+  for presses in hours {
+    typed = "{presses.map(index => keys[index]).join("")}wwww\r m23n"
+    expect restless.press(typed) == steady.press(typed)
+    expect restless.state.day == steady.state.day and restless.state.week == steady.state.week
+
+    kept = restless.state.week else panic("the week was dropped")
+    contents = save.encode(Saved.new(kept, restless.state.day))
+    restless.state = App.resume(save.decode(contents) else panic("the save didn't open"))
+  }
 }
