@@ -41,6 +41,9 @@ pub type Game {
 
   // These bounds are loose. They only serve to show that no sum can overflow.
   claim @orders.wood <= 6 + 24 * @chart.size and @floor.size <= 2 + 4 * @chart.size
+  claim every heats in @chart {
+    every heat in heats { 0 <= heat <= 300 }
+  }
 
 pub Game is Bytes
 
@@ -113,6 +116,8 @@ pub spec fn tips_earned(day: Game) -> Int { day.bathers.sum(bather => tips_due(b
 
 pub fn Game.tips(self) -> Int {
   claim result == @bathers.sum(bather => tips_due(bather))
+  claim 0 <= result <= 144
+  claim never panics
 
   @bathers.sum(bather => bather.tips())
 }

@@ -53,7 +53,7 @@ pub table Turn | step: Int {
 pub type TurnRefusal = not_owned | has_a_job | bellows_in_use | no_such_face | turned_already
 
 spec fn pips_turned(roll: Roll, as_rolled: Roll) -> Int {
-  range_list(0, hand_size).sum(slot => (roll[slot] - as_rolled[slot]).abs())
+  [0, 1, 2, 3].sum(slot => (roll[slot] - as_rolled[slot]).abs())
 }
 
 // What a fire burns, as README.md has it.

@@ -30,6 +30,17 @@ fn begin(path: Path, first_day: u64) -> App {
 
 // The file is replaced in one step, so it's whole whenever the program stops.
 pub fn save_if_due(path: Path, edit state: App) {
+  // What's written reads back as just this week and this day.
+  claim before io.save(_, contents, _) {
+    save.decode(contents) is some(saved)
+      and saved.week == old state.week
+      and saved.day == old state.day
+  }
+
+  // A save is called done only if it was made.
+  claim if old state.saving == :due and state.saving == :done { io.save returned _ }
+  claim state.week == old state.week and identical(state.day, old state.day)
+
   if state.saving != :due { return }
   kept = state.week else panic("only a week is saved")
   io.save(path, save.encode(Saved.new(kept, state.day))) catch e {
