@@ -2,10 +2,11 @@
 A dice placement game for the terminal. Each die is a load of heat that travels beneath the floors of a Roman bath, losing a pip as it goes. Steer it to the bathers upstairs, and collect their tips.
 
     stet build
-    tmp/main            # a new day
-    tmp/main --day 1    # a day's number always gives the same dice and bathers
+    tmp/main                # a new day
+    tmp/main --day 1        # a day's number always gives the same dice and bathers
+    tmp/main --week FILE    # a week, with rent and improvements, that's saved in FILE
 
-It needs a terminal of 80 by 24 or more, and saves nothing. In a smaller one the game waits, and you can only quit.
+It needs a terminal of 80 by 24 or more. In a smaller one the game waits, and you can only quit. A single day saves nothing.
 
 ## How to play
 
@@ -39,24 +40,48 @@ Then each bather walks up to two doors, to the room nearest their liking that ha
 
 No single die can make a room hot, so pool them with the shutters. The day ends with the tips and a chart of every room's heat. 60 coins is a good day, and 75 a great one.
 
+## A week
+`--week FILE` goes on with the week in FILE, or begins one if there's no such file. Its seven days are day numbers N to N+6. `--day N` chooses N for a new week, and otherwise it's random. Only the purse and the improvements carry over from day to day.
+
+The purse starts empty. At closing, the day's tips go in and its rent comes out: 25, 40, 55, 70, 85, 100, then 115. If the purse has less, no rent is taken and the week is lost. Paying the seventh rent wins, and the purse is your score.
+
+From the closing chart, `m` opens the market, and `m` goes back. The market has your ledger, and sells these for the rest of the week. There `n` begins the next day or, once the week is over, a new random week in FILE.
+
+| Key | Improvement | Coins | What it does |
+|-|-|-|-|
+| `1` | Woodshed | 10 | Every fire burns 2 logs. |
+| `2` | Porch furnace | 20 | A third furnace, key `p`, feeds room 6. |
+| `3` | Bellows | 35 | `+` (or `=`) and `-` turn the selected die by a pip, within 1 to 6, if it has no job. Only one die in the hand may differ from its roll, and by one pip. |
+
+The week is saved when a day begins, an hour ends or you buy something. You come back to the start of the hour that you left, or to the chart if the day had ended. If a save fails, the game says so and goes on, and the next save tries again.
+
+It exits with status 1, and leaves FILE alone, if FILE can't be read or created or isn't a whole saved week, if `--day` is given with an existing FILE, or if N is too large for seven days.
+
 ## What's proved
+These hold whatever you own.
 - A room's heat is the sum of the dice beneath it.
 - In a round, each die takes one step the way its shutter points and loses one pip. The dice afterward are the dice before, one for one, apart from those that go out or up the chimney.
 - A job goes to the selected die. The other dice keep theirs, unless one had the same furnace or shutter, and that one goes back to the hand. If any die has a job, one can be taken back, and it's the selected one if that has a job. That changes no other die. Giving a job or taking one back changes nothing else in the day.
-- A job is refused only if it puts a 1 in a furnace, is a fire that lacks the wood, or would leave a shutter as the hour began. A refused job changes nothing in the day, and its die stays selected. An hour's fires never burn more wood than it began with, and no furnace or shutter has two dice.
-- The furnaces send just the dice that you put in them. Each fire takes 3 logs and puts heat under its furnace's room, and each pip sent for wood adds one.
+- A job is refused only if it puts a 1 in a furnace, is a fire that lacks the wood or the furnace, or would leave a shutter as the hour began. A refused job changes nothing in the day, and its die stays selected. An hour's fires never burn more wood than it began with, and no furnace or shutter has two dice.
+- The furnaces send just the dice that you put in them. Each fire takes 3 logs, or 2 with the woodshed, and puts heat under its furnace's room, and each pip sent for wood adds one.
 - Each bather takes the room nearest their liking, among those within two doors of their last that have a seat left. A tie goes to the shorter walk, and then to the lower number. No room gets more than two.
 - A day begins with twelve bathers to come. Each gets a seat in the hour that they're due and the next two, and in no other.
 - Each hour tips what the table above says, for the heat that the chart records in the bather's room. The day's total is the sum of those tips.
 - The forecast uses the furnaces and shutters as your dice have set them. The hour ends with just the dice, heats, seats, wood and tips that it gave, and those heats are what's recorded for the chart. The shutters stay as they were set, and the next hour's dice have no jobs.
 - You can't get stuck. A die can always fetch wood, and any of the 12 hours can be ended once every die has a job, but not before. Neither giving a job nor ending an hour can panic or loop forever.
+- Only one die in the hand can differ from its roll, by one pip, and only with the bellows. A turn is accepted just when the table above allows it, and changes only the selected die's number. With the bellows a refused turn changes only the notice, and without them it changes nothing.
+- The purse is the ledger's tips less its rent and spending, and is never negative. A day's tips go in once, as its last hour ends. Its rent then comes out if the purse covers it, and otherwise the week is lost. The spending adds up to the prices of what you own.
+- An improvement is sold just if it's between two days, you don't own it and you can afford it. The next day is dealt from the next day number, with the same purse and improvements.
+- Ending an hour, buying and beginning the next day each call for a save. The bytes that such a save writes read back as just the week and day in play, with the same dice to come, and resuming from those gives that week and day.
 
-The proofs stop at the game's state, with one exception: the code that handles `q` leaves the day alone, and from the second hour until the day ends it quits only if its question was already open. They say nothing about which key does what, or about what's drawn.
+The proofs stop at the game's state and the bytes of a save, with one exception: the code that handles `q` leaves the day alone, and from the second hour until the day ends it quits only if its question was already open. They say nothing about which key does what, or about what's drawn.
 
 ## What's only tested
 - **The screen.** Generated days are played by key, and the header, floor plan, hand, guest list, closing chart and ledger are each compared with the game behind them (src/drawing.tests). One screen is compared whole. The animation's first and last frames are checked on generated days. In every frame, dice that set out together are checked to stay in sight, though one may pass over a die that didn't set out with it. Of the colors, only those of the floors, the seated bathers, their likings and heats, and the chart's bars are checked.
 - **The keys,** including which die the arrows select and which `u` takes back when the selected one has no job, keys that cut the animation short, capital letters, and quitting, resizing and putting the terminal back. The question that `q` asks is read back at every size from 30 by 6 to 81 by 25.
+- **A week's screens and keys:** its heading, the market and its ledger, the rules, and a week that's won and ones that are lost (src/week_play.tests).
+- **The file:** making it, refusing it, that a save that's called for is made before the next key, and that the file still opens after a kill, a power cut, a failing disk or a second program (src/saving.tests and test/week.py).
 - **How a day is dealt:** its dice, its bathers' names and likings, the wood, embers and shutters at dawn, and that `--day N` plays day N.
-- **The balance,** by scripted players of different skill.
+- **The balance,** by scripted players of different skill, for a single day only.
 
-Whole days are also played against a separate model of the rules, as a check on the claims themselves. Indexes and arithmetic that aren't proved safe, as in the drawing, are checked as the game runs.
+Whole days are also played against a separate model of the rules, with and without each improvement, as a check on the claims themselves. Indexes and arithmetic that aren't proved safe, as in the drawing, are checked as the game runs.
