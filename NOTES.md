@@ -1,5 +1,8 @@
 # Notes
 
+## Open question
+- Should `z` work on the closing chart after I've bought something that evening? For now it does, and takes the purchases back along with the tips and the rent, since I'm to be where I was before that Enter. Keeping them could leave the purse negative, so the other choice is to refuse `z` there.
+
 ## Rules that must always hold
 1. A room's heat is exactly the sum of the dice beneath it.
 2. A die moves at most once in a round, the way its shutter points, and loses exactly one pip.
@@ -14,6 +17,8 @@
 11. My purse is exactly the finished days' tips, less rent paid and purchases, each counted once, and is never negative.
 12. Coming back gives me just the week that was saved, with the same dice to come.
 13. Stopping the program at any moment leaves a save that opens.
+14. `z` puts my day back exactly as it was before the Enter that ended the last hour. It goes back one hour only, and never into an earlier day.
+15. When I play that hour again, the day goes on just as if I had played it that way the first time.
 
 ## Other rules that a player would notice
 - A day begins with 6 logs, every shutter open to the east, and a 5 under room 1 and a 3 under room 2.
@@ -34,6 +39,7 @@
 - `q` asks first only from the second hour until the day ends. `y` quits, and `n` or Escape stays. Staying goes back to the game, even if `q` was pressed on the rules. Ctrl-C always quits at once.
 - A terminal that's too small to show the game takes only `q`, the question's answers, and the terminal's own keys, such as Ctrl-C. The question can be read whole down to 30 by 6, and stays open when the window shrinks or grows.
 - The animation waits while the terminal is too small, unless `q` asks its question, which skips it. The day has ended by the last hour's animation, so `q` in such a terminal then quits at once.
+- `z` is offered during play and on the chart, even when it would be refused. Once it has worked, `u` takes dice back in the order that it would have before that Enter. Back in the first hour, `q` quits without asking.
 - On every screen, a capital letter does just what its small letter does.
 
 ### In a week
@@ -41,6 +47,8 @@
 - A turned die is marked with the number that it rolled. It stays turned if it's taken back or sent back to the hand. The bellows are free again each hour.
 - A purchase first counts in the next day's play, though the rules page follows it at once. The market lets me spend coins that the next rent will need.
 - The ledger's rent is what was paid, so it's 0 on the day that loses the week. The shortfall is that rent less the purse, with the day's tips in it.
+- `z` on the chart reopens a week that has just been won or lost.
+- Coming back after `z` finds that hour's dice as they were rolled, with no jobs and no turn.
 - Leaving the rules goes back to the market, if that's where I opened them.
 - A random week begins at a day number from 1 to 99,999, and `n` never deals the week that has just ended.
 - The warning that a save failed stays until one succeeds, though a refused key's notice or the rules may cover it. `q` then says that play may be lost. Quitting doesn't save.
