@@ -150,6 +150,11 @@ pub fn Game.turn(edit self, slot: Slot, turn: Turn) {
   @orders.turn(slot, turn)
 }
 
+// The day as this hour began, before any die was turned or given a job.
+pub fn Game.at_start_of_hour(self) -> Game {
+  Game { ..self, orders: Orders.new(@orders.as_rolled, @orders.wood, @orders.owned) }
+}
+
 // The dice that will creep when the hour ends.
 pub fn Game.dice_in_play(self) -> List<Die> { @floor + @orders.furnace_dice() }
 

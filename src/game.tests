@@ -71,3 +71,15 @@ test "every day has four bathers of each liking, and no two share a name" (numbe
   expect Liking.all.all(liking => guests.count(guest => guest.liking == liking) == 4)
   expect Set.of(guests.map(guest => guest.name)).size == 12 and guests[0].liking != :hot
 }
+
+test "the start of an hour has the dice as they were rolled, with no jobs" {
+  var day = Game.new(2, Improvements { bellows: true })
+  for slot in 0..4 { day.assign(slot, :fetch_wood) }
+  day.end_hour()
+
+  start = copy day
+  day.turn(0, :up)
+  day.assign(0, :stoke(:a))
+  day.assign(1, :steer(:shut))
+  expect day.at_start_of_hour() == start and start.at_start_of_hour() == start
+}

@@ -1,3 +1,5 @@
+import codec
+
 // The first day of a week, after this many hours of fetching wood.
 fn saved_after(hours: Int) -> Saved {
   var kept = Week.new(1), day = Game.new(1)
@@ -23,4 +25,20 @@ test "a save that's cut short, added to or changed anywhere is refused" {
     damaged[at] ^= 1
     expect decode(whole[..at]) is none and decode(damaged) is none
   }
+}
+
+test "a week that was saved before there was a z still opens" {
+  // That program wrote this after the first hour of the second day, with the bellows.
+  written = """
+    Zf1SGIKbQ7LFhb0wlT4TnxnT8PICAQeD/z6jwlfPAAEAoQPKE5YnqssYQxgjGBmG4gZaEjMxsqT6tHTI
+    YUYFAAQCAABsRAECBQVEAgIEBUQDBAUFRAEFBgZEAwMFBUQBAgMERAICBAREAwMDBUQBAgMGRAECAwRE
+    AgQEBUQDBAUFZsBvcsBvcsBvcsBvcsBvcsBvcoXhK9xt14MZ03r0RAICBAULRAICBAWD/z6jwlfPAAEA
+    ZODg4OCjAlI8KvoEwdSzAwLB1LMEBcHUswGsBM4U3zDJSDzYwMLnRlNhYmluYaEChwX6EAMEAcAXWUdP
+    Y3RhdmlhYALAgtpFR2FpdXNgA8DC50VGZWxpeGAEwBdZRkZsYXZpYWAFwILaRUp1bGlhYAXAgtpFTGl2
+    aWFgBsAXWUZMdWNpdXNgB8DC50ZNYXJjdXNgB8DC50RDYXRvYAjAgtpFVGl0dXNgCcAXWUVSdWZ1c2AK
+    """
+  contents = codec.from_base64(written) else panic("it isn't base64")
+  saved = decode(contents) else panic("the save didn't open")
+  expect saved.week.today == 2 and saved.week.purse == 7 and saved.week.owned.bellows
+  expect saved.day.hour() == 2 and saved.day.orders.wood == 11
 }

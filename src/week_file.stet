@@ -30,11 +30,11 @@ fn begin(path: Path, first_day: u64) -> App {
 
 // The file is replaced in one step, so it's whole whenever the program stops.
 pub fn save_if_due(path: Path, edit state: App) {
-  // What's written reads back as just this week and this day.
+  // What's written reads back as just this week, and this day at the start of its hour.
   claim before io.save(_, contents, _) {
     save.decode(contents) is some(saved)
       and saved.week == old state.week
-      and saved.day == old state.day
+      and saved.day == (old state.day).at_start_of_hour()
   }
 
   // A save is called done only if it was made.
@@ -43,7 +43,7 @@ pub fn save_if_due(path: Path, edit state: App) {
 
   if state.saving != :due { return }
   kept = state.week else panic("only a week is saved")
-  io.save(path, save.encode(Saved.new(kept, state.day))) catch e {
+  io.save(path, save.encode(Saved.new(kept, state.day.at_start_of_hour()))) catch e {
     state.saving = :failed("{e.reason}")
     return
   }
