@@ -16,6 +16,13 @@ pub type Saving = due | done | failed(reason: Text)
 // The hour that has just ended, which is shown for a moment while its dice move.
 pub data Replay { before: Game, week: Week?, percent: Int = 0 }
 
+// Where the player stands in an hour. Going back to one also undoes a closing and any purchases
+// after it, since it has the week's accounts.
+data Position { day: Game, week: Week?, selected: Slot, assigned: List<Slot> }
+
+// Where the player was just before they ended the last hour, or else why it can't be taken back.
+type LastHour = ended(Position) | none_today | none_since_resuming | taken_back
+
 // Other modules can change the day only by the methods below, so their claims cover every key.
 pub type App {
   pub readonly day_number: u64,
@@ -32,6 +39,7 @@ pub type App {
   // Why the last key was refused.
   pub readonly notice: Text = "",
   pub readonly replay: Replay? = none,
+  last_hour: LastHour = :none_today,
 }
   claim every slot in 0..hand_size { @day.orders.jobs[slot] is none or @assigned.has(slot) }
   claim if @week is some(kept) { is_in_step(kept, @day) }
@@ -59,7 +67,12 @@ pub fn App.at_dawn(take kept: Week) -> App {
 pub fn App.resume(saved: Saved) -> App {
   claim result.week == saved.week and identical(result.day, saved.day)
 
-  App { day_number: saved.week.day_number(), day: saved.day, week: saved.week }
+  App {
+    day_number: saved.week.day_number(),
+    day: saved.day,
+    week: saved.week,
+    last_hour: :none_since_resuming,
+  }
 }
 
 pub fn App.deal_another_day(edit self) {
@@ -190,6 +203,10 @@ table turn_notice(refusal: TurnRefusal) -> Str {
   :turned_already => "A die can be turned only one pip from its roll."
 }
 
+fn App.position(self) -> Position {
+  Position { day: @day, week: @week, selected: @selected, assigned: @assigned }
+}
+
 // The day as Game.end_hour leaves it, so that all of its claims carry over.
 spec fn after_hour(day: Game) -> Game {
   require not day.is_over() and day.orders.is_complete()
@@ -225,6 +242,7 @@ pub fn App.end_hour(edit self) {
     return @notice.add("Every die needs a job first. Fetching wood is always allowed.")
   }
 
+  @last_hour = :ended(@position())
   @replay = Replay { before: @day, week: @week }
   @day.end_hour()
   if edit @week is some(kept) {
@@ -234,6 +252,23 @@ pub fn App.end_hour(edit self) {
 
   @selected = 0
   @assigned.clear()
+}
+
+// Goes back to just before the last hour was ended, or says why it can't.
+pub fn App.take_back_hour(edit self) {
+  match @last_hour {
+    :ended(before) => {
+      (@day, @week, @selected, @assigned) =
+        (before.day, before.week, before.selected, before.assigned)
+      @last_hour = :taken_back
+      @replay = none
+      if @week is not none { @saving = :due }
+    }
+    :none_today => @notice.add("There's no hour to take back. None has ended today.")
+    :none_since_resuming =>
+      @notice.add("There's no hour to take back. None has ended since you started the program.")
+    :taken_back => @notice.add("You can go back only one hour. End this one first.")
+  }
 }
 
 // Buys an improvement, or says why it can't.

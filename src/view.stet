@@ -84,6 +84,7 @@ fn handle_keys(edit state: App) {
     :confirming_quit => {}
     :playing => {
       if ui.is_pressed(:char('?')) { state.mode = :reading_rules }
+      if not state.is_at_market and is_letter_pressed('z') { state.take_back_hour() }
       if state.day.is_over() {
         handle_evening_keys(edit state)
       } else {
