@@ -274,3 +274,73 @@ test "whatever is typed, a week that's saved and opened again plays on as one th
     restless.state = App.resume(save.decode(contents) else panic("the save didn't open"))
   }
 }
+
+test "z brings back a turned die, and the bellows are still in use" {
+  var player = first_evening()
+  before = player.press("3nww+aw")
+  expect player.press("\r{each("", "+w")}z") == before
+  expect before.starts_with("Day 2 of 7  Purse 7  Rent 40  Hour 1 of 12  Wood 6 → 11")
+  expect before.contains("╭───────╮╭───────╮╭ was 5 ╮╭───────╮")
+  orders = player.state.day.orders
+  expect orders.roll == [1, 2, 6, 5] and orders.jobs[2] == :stoke(:a)
+  expect player.press("u+").contains("only one die")
+}
+
+test "z on the chart takes back the tips, the rent and whatever was bought with them" {
+  var player = first_evening(), unclosed = Player()
+  market = player.press("")
+  twelfth_hour = unclosed.press(keys_for(winning_days[0]).trim_suffix("\r "))
+  expect player.press("{each("", "3", "12")}mz") == twelfth_hour
+  expect player.state.week == Week.new(1)
+  expect player.press("\r m") == market
+}
+
+test "z reopens a week that has just been lost or won" {
+  (days_paid, outcome) = each((0, "The week is lost."), (6, "You won the week!"))
+  var kept = Week.new(1)
+  for _ in 0..days_paid {
+    kept.close_day(144)
+    kept.begin_next_day()
+  }
+
+  var player = Player(kept)
+  market = player.press("{keys_for(idle_day)}m")
+  expect market.contains(outcome)
+  expect player.press("mz").contains("Hour 12 of 12") and player.state.week == kept
+  expect player.press("\r m") == market
+}
+
+test "z does nothing at the market, and doesn't go back into an earlier day or week" {
+  var player = Player()
+  _ = player.play(each(winning_days[0], idle_day))
+  _ = player.press("m")
+  at_market = copy player.state
+  _ = player.press("z")
+  expect player.state == at_market
+
+  dawn = player.press("n")
+  expect player.press("z").contains("None has ended today.") and player.press(" ") == dawn
+}
+
+test "whatever is played and taken back, a week goes on as if it never had been" (
+  first_day: FirstDay,
+  hours: [([KeyIndex; 4], [KeyIndex; 4], [KeyIndex; 4]); 14],
+) {
+  set_time_limit(120s)
+  keys = ["a", "b", "p", "e", "c", "s", "w", "u", "uu", "+", "-", left, right, "m1m", "m2m", "m3m"]
+  var rich = Week.new(first_day)
+  rich.close_day(144)
+  rich.buy(:bellows)
+  rich.begin_next_day()
+
+  var careful = Player(rich), hasty = Player(rich)
+  for (first, dropped, second) in hours {
+    typed = [first, dropped, second].map(presses => presses.map(index => keys[index]).join(""))
+    expect hasty.press("{typed[0]}wwwww\r {typed[1]}z") == careful.press("{typed[0]}wwwww")
+    expect hasty.state.day == careful.state.day and hasty.state.week == careful.state.week
+
+    rest = "{typed[2]}wwwww\r m2n"
+    expect hasty.press(rest) == careful.press(rest)
+    expect hasty.state == careful.state
+  }
+}
