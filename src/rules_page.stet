@@ -120,8 +120,8 @@ fn draw_bathers(edit page: Frame, top: Int, gap: Int) -> Int {
   }
 
   page.put(49, row, "The forecast follows your dice,", faint)
-  page.put(49, row + 1, "so try them anywhere. Nothing", faint)
-  page.put(49, row + 2, "is final until you press Enter.", faint)
+  page.put(49, row + 1, "so try them anywhere. After an", faint)
+  page.put(49, row + 2, "hour ends, z takes it back.", faint)
   row + 3
 }
 
@@ -131,7 +131,7 @@ fn draw_week(edit page: Frame, top: Int) {
     "A week has {days_in_week} days. Each night your tips go in the purse, and the rent comes out:",
     "{each_rent}. Fall short, and the week is lost. Pay them all to",
     "win, and the purse is your score. The market (m, at closing) sells improvements",
-    "that last the week. It's saved at each dawn, hour's end and purchase.",
+    "that last the week. It's saved at each dawn, hour's end and purchase, and by z.",
   ]
   for index, line in lines { page.put(0, top + index, line, plain) }
 }

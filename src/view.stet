@@ -208,6 +208,7 @@ fn draw_evening(edit page: Frame, state: App) {
     paint.labeled(edit page, 0, page_rows - 2, week_status(kept))
     return paint.labeled(edit page, 0, page_rows - 1, [
       ("market", "m"),
+      ("undo hour", "z"),
       ("rules", "?"),
       ("quit", "q"),
     ])
@@ -216,6 +217,7 @@ fn draw_evening(edit page: Frame, state: App) {
   paint.labeled(edit page, 0, page_rows - 1, [
     ("a new day", "n"),
     ("this day again", "r"),
+    ("undo hour", "z"),
     ("quit", "q"),
   ])
 }
@@ -277,11 +279,15 @@ fn draw_footer(edit page: Frame, state: App) {
   var keys: List<(Text, Text)> = [
     ("choose a die", "← →"),
     ("end the hour", "Enter"),
+    ("undo hour", "z"),
     ("rules", "?"),
     ("quit", "q"),
   ]
-  if state.day.orders.owned.bellows { keys.insert(1, ("turn it", "+ -")) }
-  paint.labeled(edit page, 0, page_rows - 1, keys)
+  has_bellows = state.day.orders.owned.bellows
+  if has_bellows { keys.insert(1, ("turn it", "+ -")) }
+
+  // With the bellows' keys, the row only fits if it's closed up.
+  paint.labeled(edit page, 0, page_rows - 1, keys, gap: if has_bellows { 2 } else { 3 })
 }
 
 fn draw_jobs_on_offer(edit page: Frame, pips: Pips, owned: Improvements) {

@@ -466,7 +466,7 @@ test "a whole screen, with every kind of shutter and of bather" {
       shut       A        B     across    Flavia  cool 1-3  comes in hour 6
 
     This 6: furnace a b   wood w   room 6 east e   across c   shut s   undo u
-    choose a die ← →   end the hour Enter   rules ?   quit q
+    choose a die ← →   end the hour Enter   undo hour z   rules ?   quit q
     """
 }
 
@@ -609,4 +609,12 @@ test "z does nothing in a small terminal, and works once that has grown" {
   expect outcome(state, (79, 24), 'z').0 == state
   _ = resize(edit session, edit state, (80, 24))
   expect press(edit session, edit state, "z") == screen_after("wwab")
+}
+
+test "the chart offers z, and the rules explain it" {
+  expect screen_after(whole_day()).lines()[23]
+    == "a new day n   this day again r   undo hour z   quit q"
+  rules = screen_after("?")
+  expect rules.contains("anywhere. After an\n") and rules.contains("hour ends, z takes it back.")
+  expect not rules.contains("final")
 }

@@ -205,12 +205,12 @@ test "the rules explain the week, and follow each purchase at once" {
   expect rules.contains(if bought.contains("1") { "Burn 2 logs" } else { "Burn 3 logs" })
   expect rules.contains("to heat room 6 (P).") == bought.contains("2")
   expect rules.contains("a pip, before it has a job.") == bought.contains("3")
-  expect rules.contains("is final until you press Enter.")
+  expect rules.contains("hour ends, z takes it back.") and not rules.contains("final")
   expect rules.lines().filter(line => line != "").last_items(5).join("\n") == """
     A week has 7 days. Each night your tips go in the purse, and the rent comes out:
     25, 40, 55, 70, 85, 100, 115. Fall short, and the week is lost. Pay them all to
     win, and the purse is your score. The market (m, at closing) sells improvements
-    that last the week. It's saved at each dawn, hour's end and purchase.
+    that last the week. It's saved at each dawn, hour's end and purchase, and by z.
     to the furnaces Enter   quit q
     """
 }
@@ -343,4 +343,11 @@ test "whatever is played and taken back, a week goes on as if it never had been"
     expect hasty.press(rest) == careful.press(rest)
     expect hasty.state == careful.state
   }
+}
+
+test "a week's chart offers z, and it fits beside the bellows' keys" {
+  var player = first_evening()
+  expect player.press("m").lines()[23] == "market m   undo hour z   rules ?   quit q"
+  expect player.press("m3n").lines()[23]
+    == "choose a die ← →  turn it + -  end the hour Enter  undo hour z  rules ?  quit q"
 }
