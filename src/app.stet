@@ -18,7 +18,9 @@ pub data Replay { before: Game, week: Week?, percent: Int = 0 }
 
 // Where the player stands in an hour. Going back to one also undoes a closing and any purchases
 // after it, since it has the week's accounts.
-data Position { day: Game, week: Week?, selected: Slot, assigned: List<Slot> }
+type Position { day: Game, week: Week?, selected: Slot, assigned: List<Slot> }
+  claim every slot in 0..hand_size { @day.orders.jobs[slot] is none or @assigned.has(slot) }
+  claim if @week is some(kept) { is_in_step(kept, @day) }
 
 // Where the player was just before they ended the last hour, or else why it can't be taken back.
 type LastHour = ended(Position) | none_today | none_since_resuming | taken_back
@@ -44,6 +46,19 @@ pub type App {
   claim every slot in 0..hand_size { @day.orders.jobs[slot] is none or @assigned.has(slot) }
   claim if @week is some(kept) { is_in_step(kept, @day) }
 
+  // What can be taken back is one hour ago, on this day of this week.
+  claim if @last_hour is :ended(before) {
+    before.day.chart.size + 1 == @day.chart.size
+      and before.week?.first_day == @week?.first_day
+      and before.week?.today == @week?.today
+  }
+
+  // Nothing else that the player does changes where z, or a save, would take their day back to.
+  claim every method except [end_hour, take_back_hour, deal_another_day, begin_next_day] {
+    identical(@last_hour, old @last_hour)
+      and identical(@day.at_start_of_hour(), (old @day).at_start_of_hour())
+  }
+
 // A day whose number is short enough to pass on to a friend.
 pub fn any_day() -> u64 { u64(1 + Random.below(99_999)) }
 
@@ -66,6 +81,7 @@ pub fn App.at_dawn(take kept: Week) -> App {
 
 pub fn App.resume(saved: Saved) -> App {
   claim result.week == saved.week and identical(result.day, saved.day)
+  claim result.last_hour is not :ended(_)
 
   App {
     day_number: saved.week.day_number(),
@@ -236,6 +252,13 @@ pub fn App.end_hour(edit self) {
     @week == old @week
   }
 
+  // An hour that ends is the one to take back, and an Enter that's refused leaves the last.
+  claim if @day.chart.size > (old @day.chart).size {
+    @last_hour is :ended(before) and identical(before, (old self).position())
+  } else {
+    identical(@last_hour, old @last_hour)
+  }
+
   if @day.is_over() { return }
   if not @day.orders.is_complete() {
     @select_idle_die()
@@ -256,6 +279,16 @@ pub fn App.end_hour(edit self) {
 
 // Goes back to just before the last hour was ended, or says why it can't.
 pub fn App.take_back_hour(edit self) {
+  claim never panics
+  claim if old @last_hour is :ended(before) {
+    identical(@position(), before) and (@week is none or @saving == :due)
+  } else {
+    identical(self, App { ..old self, notice: @notice }) and not @notice.is_empty()
+  }
+
+  // It never works twice running.
+  claim @last_hour is not :ended(_)
+
   match @last_hour {
     :ended(before) => {
       (@day, @week, @selected, @assigned) =
@@ -269,6 +302,29 @@ pub fn App.take_back_hour(edit self) {
       @notice.add("There's no hour to take back. None has ended since you started the program.")
     :taken_back => @notice.add("You can go back only one hour. End this one first.")
   }
+}
+
+// This is only here to be proved. Ending an hour and taking it back leaves everything as it was,
+// apart from the replay, the save that's due and the hour to take back. Ending it again then gives
+// just what it did the first time.
+pub fn taking_back_leaves_no_trace(before: App) -> ProofOnly<Bool> {
+  require not before.day.is_over() and before.day.orders.is_complete()
+  claim result
+
+  var state = copy before
+  state.end_hour()
+  first_time = copy state
+  state.take_back_hour()
+  restored = copy state
+  state.end_hour()
+  proof_only(
+    identical(restored, App {
+      ..before,
+      replay: none,
+      saving: first_time.saving,
+      last_hour: :taken_back,
+    }) and identical(state, first_time)
+  )
 }
 
 // Buys an improvement, or says why it can't.

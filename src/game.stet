@@ -152,6 +152,11 @@ pub fn Game.turn(edit self, slot: Slot, turn: Turn) {
 
 // The day as this hour began, before any die was turned or given a job.
 pub fn Game.at_start_of_hour(self) -> Game {
+  claim differs_only_in_orders(self, result)
+  claim result.orders.roll == @orders.as_rolled and result.orders.as_rolled == @orders.as_rolled
+  claim result.orders.jobs == [none; 4]
+  claim result.orders.wood == @orders.wood and result.orders.owned == @orders.owned
+
   Game { ..self, orders: Orders.new(@orders.as_rolled, @orders.wood, @orders.owned) }
 }
 
