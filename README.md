@@ -24,9 +24,12 @@ A day has 12 hours, and each is a round. You roll four dice, and give each one a
 | `←` `→` | Chooses a die. |
 | `u` or Backspace | Takes a die back. |
 | Enter | Ends the hour. |
+| `z` | Takes back the hour that you last ended, even from the closing chart. |
 | `?` `q` | Shows the rules, or quits. From the second hour until the day ends, `q` asks first. |
 
 Capital letters work too.
+
+`z` puts you where you were just before that Enter, and the same dice come next. Use it as often as you like, but it goes back one hour only. It's refused until you've ended an hour since the day began, since your last `z` that worked, and since you started the program.
 
 When the hour ends, every die in a furnace or under a floor takes one step and loses a pip. A shut room keeps its dice, but they still cool. A room's heat is the sum of the dice beneath it: `now` shows them as they are, and `next` is the forecast, which changes as you place dice.
 
@@ -53,7 +56,9 @@ From the closing chart, `m` opens the market, and `m` goes back. The market has 
 | `2` | Porch furnace | 20 | A third furnace, key `p`, feeds room 6. |
 | `3` | Bellows | 35 | `+` (or `=`) and `-` turn the selected die by a pip, within 1 to 6, if it has no job. Only one die in the hand may differ from its roll, and by one pip. |
 
-The week is saved when a day begins, an hour ends or you buy something. You come back to the start of the hour that you left, or to the chart if the day had ended. If a save fails, the game says so and goes on, and the next save tries again.
+`z` on the closing chart also takes back that evening's rent and purchases. It does nothing at the market.
+
+The week is saved when a day begins, an hour ends or is taken back, or you buy something. You come back to the start of the hour that you left, or to the chart if the day had ended. If a save fails, the game says so and goes on, and the next save tries again.
 
 It exits with status 1, and leaves FILE alone, if FILE can't be read or created or isn't a whole saved week, if `--day` is given with an existing FILE, or if N is too large for seven days.
 
@@ -72,15 +77,18 @@ These hold whatever you own.
 - Only one die in the hand can differ from its roll, by one pip, and only with the bellows. A turn is accepted just when the table above allows it, and changes only the selected die's number. With the bellows a refused turn changes only the notice, and without them it changes nothing.
 - The purse is the ledger's tips less its rent and spending, and is never negative. A day's tips go in once, as its last hour ends. Its rent then comes out if the purse covers it, and otherwise the week is lost. The spending adds up to the prices of what you own.
 - An improvement is sold just if it's between two days, you don't own it and you can afford it. The next day is dealt from the next day number, with the same purse and improvements.
-- Ending an hour, buying and beginning the next day each call for a save. The bytes that such a save writes read back as just the week and day in play, with the same dice to come, and resuming from those gives that week and day.
+- Taking an hour back restores the day, the week's accounts and the selected die exactly as they were before it ended, whatever dice were placed or turned, or improvements bought, in between. The day includes the dice to come, and ending the hour again the same way gives just what it did the first time.
+- An hour that has just ended can be taken back, but never two running, one from an earlier day, or one from before a week was resumed. A refusal changes only the notice.
+- Ending an hour, taking it back, buying and beginning the next day each call for a save. The bytes that such a save writes read back as just the week in play and its day at the start of the hour, with the same dice to come, and resuming from those gives that week and day.
 
 The proofs stop at the game's state and the bytes of a save, with one exception: the code that handles `q` leaves the day alone, and from the second hour until the day ends it quits only if its question was already open. They say nothing about which key does what, or about what's drawn.
 
 ## What's only tested
 - **The screen.** Generated days are played by key, and the header, floor plan, hand, guest list, closing chart and ledger are each compared with the game behind them (src/drawing.tests). One screen is compared whole. The animation's first and last frames are checked on generated days. In every frame, dice that set out together are checked to stay in sight, though one may pass over a die that didn't set out with it. Of the colors, only those of the floors, the seated bathers, their likings and heats, and the chart's bars are checked.
 - **The keys,** including which die the arrows select and which `u` takes back when the selected one has no job, keys that cut the animation short, capital letters, and quitting, resizing and putting the terminal back. The question that `q` asks is read back at every size from 30 by 6 to 81 by 25.
+- **`z`:** the screens on which it works, and which reason a refusal gives. Generated weeks in which every hour is taken back and played another way are compared with ones that were played that way at once.
 - **A week's screens and keys:** its heading, the market and its ledger, the rules, and a week that's won and ones that are lost (src/week_play.tests).
-- **The file:** making it, refusing it, that a save that's called for is made before the next key, and that the file still opens after a kill, a power cut, a failing disk or a second program (src/saving.tests and test/week.py).
+- **The file:** making it, refusing it, that a save that's called for is made before the next key, that a week saved before there was a `z` opens (src/save.tests), and that the file still opens after a kill, a power cut, a failing disk or a second program (src/saving.tests and test/week.py).
 - **How a day is dealt:** its dice, its bathers' names and likings, the wood, embers and shutters at dawn, and that `--day N` plays day N.
 - **The balance,** by scripted players of different skill, for a single day only.
 
