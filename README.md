@@ -63,32 +63,48 @@ The week is saved when a day begins, an hour ends or is taken back, or you buy s
 It exits with status 1, and leaves FILE alone, if FILE can't be read or created or isn't a whole saved week, if `--day` is given with an existing FILE, or if N is too large for seven days.
 
 ## What's proved
-These hold whatever you own.
-- A room's heat is the sum of the dice beneath it.
-- In a round, each die takes one step the way its shutter points and loses one pip. The dice afterward are the dice before, one for one, apart from those that go out or up the chimney.
-- A job goes to the selected die. The other dice keep theirs, unless one had the same furnace or shutter, and that one goes back to the hand. If any die has a job, one can be taken back, and it's the selected one if that has a job. That changes no other die. Giving a job or taking one back changes nothing else in the day.
-- A job is refused only if it puts a 1 in a furnace, is a fire that lacks the wood or the furnace, or would leave a shutter as the hour began. A refused job changes nothing in the day, and its die stays selected. An hour's fires never burn more wood than it began with, and no furnace or shutter has two dice.
-- The furnaces send just the dice that you put in them. Each fire takes 3 logs, or 2 with the woodshed, and puts heat under its furnace's room, and each pip sent for wood adds one.
-- Each bather takes the room nearest their liking, among those within two doors of their last that have a seat left. A tie goes to the shorter walk, and then to the lower number. No room gets more than two.
-- A day begins with twelve bathers to come. Each gets a seat in the hour that they're due and the next two, and in no other.
-- Each hour tips what the table above says, for the heat that the chart records in the bather's room. The day's total is the sum of those tips.
-- The forecast uses the furnaces and shutters as your dice have set them. The hour ends with just the dice, heats, seats, wood and tips that it gave, and those heats are what's recorded for the chart. The shutters stay as they were set, and the next hour's dice have no jobs.
-- You can't get stuck. A die can always fetch wood, and any of the 12 hours can be ended once every die has a job, but not before. Neither giving a job nor ending an hour can panic or loop forever.
-- Only one die in the hand can differ from its roll, by one pip, and only with the bellows. A turn is accepted just when the table above allows it, and changes only the selected die's number. With the bellows a refused turn changes only the notice, and without them it changes nothing.
-- The purse is the ledger's tips less its rent and spending, and is never negative. A day's tips go in once, as its last hour ends. Its rent then comes out if the purse covers it, and otherwise the week is lost. The spending adds up to the prices of what you own.
-- An improvement is sold just if it's between two days, you don't own it and you can afford it. The next day is dealt from the next day number, with the same purse and improvements.
-- Taking an hour back restores the day, the week's accounts and the selected die exactly as they were before it ended, whatever dice were placed or turned, or improvements bought, in between. The day includes the dice to come, and ending the hour again the same way gives just what it did the first time.
-- An hour that has just ended can be taken back, but never two running, one from an earlier day, or one from before a week was resumed. A refusal changes only the notice.
-- Ending an hour, taking it back, buying and beginning the next day each call for a save. The bytes that such a save writes read back as just the week in play and its day at the start of the hour, with the same dice to come, and resuming from those gives that week and day.
+These hold whatever you own. They're about the game behind the screen: what's drawn, and which key does what, are only tested, apart from the rule on quitting.
 
-The proofs stop at the game's state and the bytes of a save, with one exception: the code that handles `q` leaves the day alone, and from the second hour until the day ends it quits only if its question was already open. They say nothing about which key does what, or about what's drawn.
+**Heat**
+- A room's heat is the sum of the dice beneath it.
+- Each hour, each die takes one step the way its shutter points, or stays if that's shut, and loses one pip. No die is counted twice, and none is lost unless it goes out or up the chimney.
+- The furnaces send just the dice that you put in them, and each puts heat under its furnace's room.
+- The forecast uses the furnaces and shutters as your dice have set them. The hour ends with just the dice, heats, seats, wood and tips that were forecast, and the chart records those heats. The shutters stay as they were set.
+
+**Your dice**
+- A job goes to the selected die. The other dice keep theirs, unless one had the same furnace or shutter, and that one goes back to the hand.
+- If any die has a job, you can take one back: the selected die, if that has a job. Giving a job or taking a die back changes nothing else in the day.
+- A job is refused only if it puts a 1 in a furnace, needs wood or a furnace that you don't have, or would leave a shutter as the hour began. A refused job changes nothing in the day, and its die stays selected.
+- Each fire takes 3 logs, or 2 with the woodshed, and each pip sent for wood adds one. An hour's fires never burn more wood than it began with.
+- Only one die in the hand can differ from its roll, by one pip, and only with the bellows. Within that limit, you can turn the selected die just when it has no job and stays from 1 to 6. A turn changes only that die's number, and a refused one changes nothing in the day.
+- You can't get stuck. A die can always fetch wood, and any of the 12 hours can be ended once every die has a job, but not before. The next hour's dice have no jobs. Neither giving a job nor ending an hour can crash or hang.
+
+**Bathers**
+- A day has twelve bathers. Each gets a seat in the hour that they're due and the next two, and in no other.
+- In the order that they arrived, each takes the room nearest their liking, among those within two doors that have a seat left. A tie goes to the shorter walk, and then to the lower number. No room gets more than two bathers.
+- Each hour, a bather tips what the table of likings says for their room's heat. The day's total is the sum of those tips.
+
+**The purse**
+- The purse is the finished days' tips less the rent paid and the prices of what you own, and is never negative.
+- A day's tips go in once, as its last hour ends. Its rent then comes out if the purse covers it, and otherwise the week is lost.
+- While the market is selling, you can buy an improvement just if you don't own it and can afford it. That it sells only between days, and so not once the week is won, is only tested.
+- The next day is dealt from the next day number, with the same purse and improvements.
+
+**Taking back an hour**
+- It restores the day, the dice to come, the selected die, the purse and the ledger exactly as they were before the hour ended. Whatever you placed, turned or bought since is undone. Ending the hour again the same way gives just what it did the first time.
+- You can take back an hour that has just ended, but never two running, one from an earlier day, or one from before you came back to a week. A refusal changes nothing in the day or the week.
+
+**Saving and quitting**
+- What a save writes during play opens as just the week in play, at the start of the hour, with the same dice to come.
+- Ending an hour, taking it back, buying and beginning the next day each mark the week as needing a save. That the save is then made is only tested, and so is the first save, which creates FILE.
+- From the second hour until the day ends, `q` never quits without asking first. Asking changes nothing in the day.
 
 ## What's only tested
 - **The screen.** Generated days are played by key, and the header, floor plan, hand, guest list, closing chart and ledger are each compared with the game behind them (src/drawing.tests). One screen is compared whole. The animation's first and last frames are checked on generated days. In every frame, dice that set out together are checked to stay in sight, though one may pass over a die that didn't set out with it. Of the colors, only those of the floors, the seated bathers, their likings and heats, and the chart's bars are checked.
 - **The keys,** including which die the arrows select and which `u` takes back when the selected one has no job, keys that cut the animation short, capital letters, and quitting, resizing and putting the terminal back. The question that `q` asks is read back at every size from 30 by 6 to 81 by 25.
 - **`z`:** the screens on which it works, and which reason a refusal gives. Generated weeks in which every hour is taken back and played another way are compared with ones that were played that way at once.
 - **A week's screens and keys:** its heading, the market and its ledger, the rules, and a week that's won and ones that are lost (src/week_play.tests).
-- **The file:** making it, refusing it, that a save that's called for is made before the next key, that a week saved before there was a `z` opens (src/save.tests), and that the file still opens after a kill, a power cut, a failing disk or a second program (src/saving.tests and test/week.py).
+- **The file:** making it, refusing it, that each save is made before the next key, that a week saved before there was a `z` opens (src/save.tests), and that the file still opens after a kill, a power cut, a failing disk or a second program (src/saving.tests and test/week.py).
 - **How a day is dealt:** its dice, its bathers' names and likings, the wood, embers and shutters at dawn, and that `--day N` plays day N.
 - **The balance,** by scripted players of different skill, for a single day only.
 
