@@ -22,3 +22,27 @@ Each of these follows the tickets or NOTES.md, but could cost a player something
 
 ### What README.md calls proved
 I read each sentence against its claims. In a scratch copy, all 154 claims were still proved with three slips: the market sells after a week is won, no evening is ever saved, and a new week's FILE holds a different week. README.md called the first of those rules proved, and was easy to misread on the other two. It now says that all three are only tested. The program itself has none of these slips.
+
+## 2027-01-07, a second review, at dfbea91
+**One small bug found.** It loses no data. I looked where the review above didn't, and its five questions are still open.
+
+### The bug
+**In tmux, the keypad's Enter does nothing.**
+- **Input.** In an 80 by 24 pane of tmux 3.3a, run `tmp/main --day 1`. Press Enter, `wwab`, and then the keypad's Enter, as `tmux send-keys Enter wwab KPEnter` does. tmux passes that key on as a line feed, so the bytes `\rwwab\n` show the same thing without tmux.
+- **The right answer.** It's hour 2, with 7 logs and 2 in tips, since README.md and the screen say that Enter ends the hour. Outside tmux the keypad's Enter (`ESC O M`) does end it. In the same pane, bash takes that key as Enter, and the game takes the keypad's `3`, `+` and `-`.
+- **What it did.** It stays in hour 1, with no notice. The key doesn't leave the opening rules page either. The main Enter key works.
+
+I had no physical keyboard. I also saw it by sending `ESC O M` to an attached tmux, which asks its terminal for that code. A terminal that sends both Enter keys as a carriage return won't show it.
+
+### What I tried
+All of it was on the built program.
+- **Other weeks, played well.** 60 weeks, planned by a search over a separate model, and then played by key. They began at 55 random days, at 0, 99,999 and the largest allowed, and just below 2^32 and 2^63. Every day's tips and purse agreed with the model. Every week was won, with 63 to 160 coins, so I found no week that can't be.
+- **Crowded rooms.** Eight more weeks ended by piling dice under one room, up to nine dice and a heat of 24. In every hour of all 68 weeks, the dice drawn in each room added up to its heat, and the heading fitted.
+- **Older saves.** The build from before `z` (2c70bfc) saved a whole week. All 93 of its files, from each dawn, hour's end and evening's purchases, opened to the same game on the screen.
+- **File modes,** in a process that they bind: a read-only, write-only or private FILE, folders that can't be written, listed or entered, and modes put right during play. Each did what README.md and NOTES.md say.
+- **Inside a save:** errors and kills at its write, sync and rename, and syncs that take 4 seconds while keys, `q`, Ctrl-C or SIGTERM arrive. No key was lost, FILE always opened, and the next save removed the hidden file that a kill had left.
+- **A shell in tmux:** Ctrl-Z in the animation, `fg`, `bg`, starting in the background, resizing or killing it while it's stopped, and function, control and keypad keys. Outside tmux, five other values of TERM, NO_COLOR and the C locale.
+- **Fast and long play.** The same keys gave the same screen and FILE whether they came a byte at a time or all at once. After 2,500 take-backs and 20,000 presses of `w` it used 5 MB and no more open files, and it uses no CPU when idle.
+- **Edited saves whose checksum was worked out again.** Of 473 with one byte changed, 339 were refused and the rest played to the market without a panic. So NOTES.md's rule that an edited save is refused doesn't cover a deliberate cheat, which I don't count as a bug. An escape code in a bather's name doesn't reach the terminal.
+
+I didn't try a real power cut. A trace shows that a save syncs its file before the rename, and its folder after.
