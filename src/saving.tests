@@ -1,7 +1,9 @@
 // Plays weeks through the real main, on a simulated machine with a terminal and a disk.
 import tasks
 import extra/tui
-import server/scenarios { HostProcess, main_host, read_file_bytes, start_command, write_file }
+import server/scenarios {
+  HostProcess, main_host, read_file, read_file_bytes, remove_file, start_command, write_file,
+}
 import ./main as program
 import ./sample_week { idle_day, keys_for, winning_days, winning_purchases }
 import ./screens { heats_labeled }
@@ -291,5 +293,38 @@ test "whatever fails as z undoes an evening, all of it is undone or none" with s
 
     screen = press(come_back(), "m")
     expect screen == market or (is_at_hour(screen, [12]) and not screen.contains("turn it + -"))
+  })
+}
+
+const changed_warning = "Couldn't save the week (its file has changed). Will try again."
+
+test "a forgotten window doesn't overwrite later play" with scenarios {
+  on_a_machine(() => {
+    (first, second) = (new_week(), come_back())
+    _ = press(first, "{keys_for(winning_days[0])}m3n{keys_for(winning_days[1])}mn")
+    third_dawn = read_file_bytes("baths")
+
+    screen = press(second, "wwab\r")
+    expect read_file_bytes("baths") == third_dawn
+    expect screen.contains("Hour 2 of 12  Wood 7 → 7  Tips 2 →")
+      and screen.contains(changed_warning)
+    quit(second, "zqy")
+    expect read_file_bytes("baths") == third_dawn
+
+    expect not press(first, "wwww\r").contains("Couldn't save")
+    expect press(come_back(), "").starts_with("Day 3 of 7  Purse 54  Rent 55  Hour 2 of")
+  })
+}
+
+test "text that's put in the file stays, and saving goes on once it's deleted" with scenarios {
+  on_a_machine(() => {
+    run = new_week()
+    write_file("baths", "hello")
+    screen = press(run, "wwab\r")
+    expect read_file("baths") == "hello" and screen.contains(changed_warning)
+
+    remove_file("baths")
+    expect not press(run, "wwwa\r").contains("Couldn't save")
+    expect press(come_back(), "").contains("Hour 3 of 12  Wood 9 → 9  Tips 6 →")
   })
 }
