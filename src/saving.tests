@@ -6,6 +6,7 @@ import server/scenarios {
 }
 import ./main as program
 import ./sample_week { idle_day, keys_for, winning_days, winning_purchases }
+import ./save
 import ./screens { heats_labeled }
 
 fn on_a_machine(scene: fn()) { scenarios.run(program.main, autostart: false, scene) }
@@ -326,5 +327,60 @@ test "text that's put in the file stays, and saving goes on once it's deleted" w
     remove_file("baths")
     expect not press(run, "wwwa\r").contains("Couldn't save")
     expect press(come_back(), "").contains("Hour 3 of 12  Wood 9 → 9  Tips 6 →")
+  })
+}
+
+// A save on a disk that can't sync its folder is reported as failed, though it replaces the file.
+type DiskHealth = sound | full | cant_sync_folder
+
+fn set_disk(health: DiskHealth) {
+  main_host().edit_disk(disk => {
+    disk.free_bytes = if health == :full { 0 } else { 1_000_000_000 }
+    disk.syncs_before_failure = if health == :cant_sync_folder { 1 } else { none }
+  })
+}
+
+type WindowIndex = Int where 0 <= it < 2
+
+// `restore` puts back something that the file held earlier.
+type FileStep = save(WindowIndex, DiskHealth) | write([u8; 2]) | restore(u8) | delete
+
+test "whoever writes and whatever fails, a save replaces just what its window left" (
+  steps: [FileStep; 10],
+) with scenarios {
+  set_time_limit(120s)
+  on_a_machine(() => {
+    windows = [new_week(), come_back()]
+    dawn = read_file_bytes("baths") else panic("it wasn't saved")
+    var left_by = [dawn, dawn], history: List<List<u8>> = [dawn], saves = [0, 0]
+    for step in steps {
+      match step {
+        :write(contents) => write_file("baths", contents)
+        :restore(index) => write_file("baths", history[index % history.size])
+        :delete => if read_file_bytes("baths") is not none { remove_file("baths") }
+        :save(window, health) => {
+          before = read_file_bytes("baths")
+          set_disk(health)
+
+          // Both windows play alike, so each often tries to save just what the other has.
+          screen = press(windows[window], if saves[window] % 3 == 1 { "z" } else { "wwww\r" })
+          saves[window] += 1
+          set_disk(:sound)
+
+          after = read_file_bytes("baths")
+          has_changed = before is some(found) and found != left_by[window]
+          expect screen.contains(changed_warning) == has_changed
+          expect screen.contains("Couldn't save") == (has_changed or health != :sound)
+          if has_changed or health == :full {
+            expect after == before
+          } else {
+            left_by[window] = after else panic("it wasn't saved")
+            saved = save.decode(left_by[window]) else panic("the save didn't open")
+            expect is_at_hour(screen, [saved.day.hour()])
+            history.push(left_by[window])
+          }
+        }
+      }
+    }
   })
 }
