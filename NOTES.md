@@ -19,6 +19,7 @@
 13. Stopping the program at any moment leaves a save that opens.
 14. `z` puts my day back exactly as it was before the Enter that ended the last hour. It goes back one hour only, and never into an earlier day.
 15. When I play that hour again, the day goes on just as if I had played it that way the first time.
+16. A save never replaces what something else had already put in FILE.
 
 ## Other rules that a player would notice
 - A day begins with 6 logs, every shutter open to the east, and a 5 under room 1 and a 3 under room 2.
@@ -55,4 +56,5 @@
 - Coming back writes nothing, so a FILE that can be read but not written opens, and its first save fails.
 - A save that has been damaged or edited isn't a whole saved week.
 - A new week's FILE is made before the screen opens, and stays even if there turns out to be no terminal.
-- If two programs play one FILE, each keeps to its own week, and FILE has the one that was saved last.
+- If two windows play one FILE, each keeps to its own week, and FILE has the week of the one that saved first.
+- Whether FILE has changed goes by its bytes alone. A folder or a pipe in its place is a change. A FILE that can't be read isn't replaced, and the warning gives that reason.

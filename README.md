@@ -60,6 +60,11 @@ From the closing chart, `m` opens the market, and `m` goes back. The market has 
 
 The week is saved when a day begins, an hour ends or is taken back, or you buy something. You come back to the start of the hour that you left, or to the chart if the day had ended. If a save fails, the game says so and goes on, and the next save tries again.
 
+A save replaces FILE only if it still holds just what this window last read or wrote there, and makes it again if it's gone. If another window or program has changed FILE, the save fails and says so. To keep this window's week, move FILE away before the next save. To go on with the one in FILE, quit and come back. There are three limits:
+- If two windows save at the same instant, either may win, and FILE still opens. On one machine they take turns, and the loser is told. A save fails if it has waited a second for its turn.
+- What another kind of program, or another machine, writes in the instant before a save replaces FILE can still be lost.
+- If a save fails and FILE can't then be read, the window can't tell whether it got there. Until it can, it takes a FILE with just that save's bytes for its own.
+
 It exits with status 1, and leaves FILE alone, if FILE can't be read or created or isn't a whole saved week, if `--day` is given with an existing FILE, or if N is too large for seven days.
 
 ## What's proved

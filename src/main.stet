@@ -8,7 +8,10 @@ import terminal
 import extra/term_ui as ui
 import ./app { App }
 import ./view
-import ./week_file
+import ./week_file { WeekFile }
+
+// A file is either made where there was none, or written by a save that looks at it first.
+claim never uses files except [files.read, io.save_new, WeekFile.write]
 
 // A dice game about heating a Roman bath.
 data Options {
@@ -18,19 +21,34 @@ data Options {
 
 Options is cli.Cli { day as "--day N", week as "--week FILE" }
 
+// A single day has no file.
+type Window { state: App, file: WeekFile? }
+
 // How long the program has to finish after a signal such as SIGTERM.
 const time_to_stop = 5s
 
 // The game is played by single keys, so the mouse is left to the terminal.
 const screen_options = ui.Options { uses_mouse: false, uses_alt: false }
 
+fn open_window(options: Options) -> Window {
+  path = options.week?.path()
+    else return Window { state: App.new(options.day else app.any_day()), file: none }
+
+  (state, file) = week_file.open(path, options.day)
+  Window { state, file }
+}
+
 // Takes over the terminal, runs the view until it ends, and then puts the terminal back.
-fn run_on_screen(edit state: App, week_path: Path?) -> ui.Ending {
+fn run_on_screen(edit window: Window) -> ui.Ending {
   (ending, received) = terminal.full_screen(time_to_stop, screen => with ScreenIo = screen.io() {
-    ui.run(edit state, screen_options, (edit draft, edit provider) => with ui.View = edit provider {
-      view.show(edit draft)
-      if week_path is some(path) { week_file.save_if_due(path, edit draft) }
-    })
+    ui.run(
+      edit window,
+      screen_options,
+      (edit draft, edit provider) => with ui.View = edit provider {
+        view.show(edit draft.state)
+        if edit draft.file is some(file) { file.save_if_due(edit draft.state) }
+      },
+    )
   })
 
   // If a signal stopped the program, it exits by that signal once main has returned.
@@ -56,19 +74,15 @@ pub fn main() -> u8 {
     return if is_huge_first_day(e) { refuse(:day_too_large) } else { cli.report(e) }
   }
 
-  week_path = options.week?.path()
-  var state = match week_path {
-    none => App.new(options.day else app.any_day())
-    some(path) => week_file.open(path, options.day) catch e {
-      return match e {
-        week_file.Refusal(refusal) => refuse(refusal)
-        io.Error(reason) => io.report(1, "bathhouse: can't open the week: {reason}")
-      }
+  var window = open_window(options) catch e {
+    return match e {
+      week_file.Refusal(refusal) => refuse(refusal)
+      io.Error(reason) => io.report(1, "bathhouse: can't open the week: {reason}")
     }
   }
 
-  state.mode = :reading_rules
-  ending = run_on_screen(edit state, week_path) catch e {
+  window.state.mode = :reading_rules
+  ending = run_on_screen(edit window) catch e {
     return io.report(1, "bathhouse: can't use the terminal: {e}")
   }
 

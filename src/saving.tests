@@ -9,6 +9,8 @@ import ./sample_week { idle_day, keys_for, winning_days, winning_purchases }
 import ./save
 import ./screens { heats_labeled }
 
+const changed_warning = "Couldn't save the week (its file has changed). Will try again."
+
 fn on_a_machine(scene: fn()) { scenarios.run(program.main, autostart: false, scene) }
 
 // Types the keys, and returns the screen once it has come to rest.
@@ -205,7 +207,7 @@ test "whatever fails at closing or at the market, the purse counts each thing on
   })
 }
 
-test "two programs on one file leave the week of the one that saved last" with scenarios {
+test "of two programs that save at once, one wins and the other is told" with scenarios {
   on_a_machine(() => {
     first = new_week()
     _ = press(first, keys_for(winning_days[0]))
@@ -214,13 +216,25 @@ test "two programs on one file leave the week of the one that saved last" with s
     expect press(second, "m2").contains("Purse 22 ") and press(first, "").contains("Purse 7 ")
 
     market = press(come_back(), "m")
-    expect market.count("owned") == 1
-    expect market.contains(
-      if market.contains("35 coins  owned") { "Purse 7 " } else { "Purse 22 " }
-    )
+    (winner, loser) = if market.contains("Purse 7 ") { (first, second) } else { (second, first) }
+    expect market.count("owned") == 1 and press(winner, "") == market
+    expect press(loser, "").contains(changed_warning)
 
-    latest = press(second, "1")
-    expect press(come_back(), "m") == latest
+    latest = press(winner, "n")
+    expect press(loser, "n").contains(changed_warning) and press(come_back(), "") == latest
+  })
+}
+
+test "whatever fails as two programs save at once, the file opens" with scenarios {
+  on_a_machine(() => {
+    (first, second) = (new_week(), come_back())
+    simulate(() => {
+      first.type_text("wwab\r")
+      _ = press(second, "wwww\r")
+      for run in [first, second] { run.signal(:kill) }
+    })
+
+    expect is_at_hour(press(come_back(), ""), [1, 2])
   })
 }
 
@@ -297,8 +311,6 @@ test "whatever fails as z undoes an evening, all of it is undone or none" with s
   })
 }
 
-const changed_warning = "Couldn't save the week (its file has changed). Will try again."
-
 test "a forgotten window doesn't overwrite later play" with scenarios {
   on_a_machine(() => {
     (first, second) = (new_week(), come_back())
@@ -340,6 +352,12 @@ fn set_disk(health: DiskHealth) {
   })
 }
 
+fn holds_hour_shown(contents: List<u8>?, screen: Str) -> Bool {
+  contents is some(found)
+    and save.decode(found) is some(saved)
+    and is_at_hour(screen, [saved.day.hour()])
+}
+
 type WindowIndex = Int where 0 <= it < 2
 
 // `restore` puts back something that the file held earlier.
@@ -370,17 +388,58 @@ test "whoever writes and whatever fails, a save replaces just what its window le
           after = read_file_bytes("baths")
           has_changed = before is some(found) and found != left_by[window]
           expect screen.contains(changed_warning) == has_changed
-          expect screen.contains("Couldn't save") == (has_changed or health != :sound)
-          if has_changed or health == :full {
+
+          // A save needs no room if the file holds it already.
+          lacks_room = health == :full and not holds_hour_shown(before, screen)
+          expect screen.contains("Couldn't save")
+            == (has_changed or lacks_room or health == :cant_sync_folder)
+          if has_changed or lacks_room {
             expect after == before
           } else {
+            expect holds_hour_shown(after, screen)
             left_by[window] = after else panic("it wasn't saved")
-            saved = save.decode(left_by[window]) else panic("the save didn't open")
-            expect is_at_hour(screen, [saved.day.hour()])
             history.push(left_by[window])
           }
         }
       }
     }
+  })
+}
+
+test "whichever of its calls fail, a window doesn't take a save for another's" with scenarios {
+  on_a_machine(() => {
+    run = new_week()
+
+    // The longer run of failures also keeps it from reading the file back.
+    (good_calls, more_failures) = (each(0..=40), each(0, 20))
+    main_host().edit_disk(disk => disk.failing_calls = [good_calls] + List.filled(more_failures, 0))
+    screen = press(run, "wwab\r")
+    expect not screen.contains(changed_warning)
+    if good_calls == 40 { expect not screen.contains("Couldn't save") }  // So no call was left out.
+
+    main_host().edit_disk(disk => disk.failing_calls = [])
+    expect not press(run, "wwwa\r").contains("Couldn't save")
+    expect is_at_hour(press(come_back(), ""), [3])
+  })
+}
+
+test "a file that's emptied, added to or made huge has changed" with scenarios {
+  on_a_machine(() => {
+    run = new_week()
+    dawn = read_file_bytes("baths") else panic("it wasn't saved")
+    contents: List<u8> = each([], dawn + [0], List.filled(2 << 20, u8(0)))
+    write_file("baths", contents)
+    expect press(run, "wwab\r").contains(changed_warning) and read_file_bytes("baths") == contents
+  })
+}
+
+test "a file that can't be read isn't replaced, or said to have changed" with scenarios {
+  on_a_machine(() => {
+    run = new_week()
+    dawn = read_file_bytes("baths")
+    main_host().edit_disk(disk => disk.denied = ["baths"])
+    screen = press(run, "wwab\r")
+    expect screen.contains("Couldn't save") and not screen.contains(changed_warning)
+    expect read_file_bytes("baths") == dawn
   })
 }
