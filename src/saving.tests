@@ -1,4 +1,5 @@
 // Plays weeks through the real main, on a simulated machine with a terminal and a disk.
+import io
 import tasks
 import extra/tui
 import server/scenarios {
@@ -23,8 +24,8 @@ fn press(run: HostProcess, keys: Str) -> Text {
 }
 
 // Starts the program, and gets past the rules.
-fn come_back(options: Str = "") -> HostProcess {
-  run = start_command("--week baths {options}", has_terminal: true)
+fn come_back(options: Str = "", file: Str = "baths") -> HostProcess {
+  run = start_command("--week {file} {options}", has_terminal: true)
   expect press(run, "").contains("You tend the fires")
   run.type_text("\r")
   run
@@ -441,5 +442,63 @@ test "a file that can't be read isn't replaced, or said to have changed" with sc
     screen = press(run, "wwab\r")
     expect screen.contains("Couldn't save") and not screen.contains(changed_warning)
     expect read_file_bytes("baths") == dawn
+  })
+}
+
+const file_in_folder = "games/baths"
+
+fn move_folder(from: Path, to: Path) {
+  main_host().run_function(() => io.rename(from, to) catch e { panic("{e}") })
+}
+
+// Buys the bellows on the first evening, while the file's folder is away.
+fn with_unsaved_bellows() -> HostProcess {
+  write_file("games/other", "")
+  run = come_back("--day 1", file_in_folder)
+  expect press(run, "{keys_for(winning_days[0])}m").contains("Purse 42 ")
+  move_folder("games", "away")
+  expect press(run, "3").contains("Will try again.")
+  run
+}
+
+// Whether all of the question and its answers can be read, however they're wrapped.
+fn warns_of_loss(screen: Str) -> Bool {
+  screen.words()
+    .list()
+    .join(" ")
+    .contains(
+      "Leave the fires? Saving failed, so only the last good save will be kept. quit y stay n"
+    )
+}
+
+test "q tries a failed save again, and quits if that works" with scenarios {
+  on_a_machine(() => {
+    run = with_unsaved_bellows()
+    move_folder("away", "games")
+    quit(run)
+
+    next = come_back(file: file_in_folder)
+    expect press(next, "").contains("67 coins in tips")
+    market = press(next, "m")
+    expect market.contains("Purse 7 ") and market.contains("35 coins  owned")
+  })
+}
+
+test "q asks at the market if the save fails again, and n doesn't begin the next day"
+    with scenarios {
+  on_a_machine(() => {
+    run = with_unsaved_bellows()
+    unsaved = press(run, "")
+    expect warns_of_loss(press(run, "q"))
+    expect press(run, "n") == unsaved and unsaved.contains("Day 1 of 7   Purse 7 ")
+
+    run.resize(30, 6)
+    expect press(run, "").contains("Enlarge")
+    expect warns_of_loss(press(run, "q"))
+    quit(run, "y")
+
+    move_folder("away", "games")
+    market = press(come_back(file: file_in_folder), "m")
+    expect market.contains("Purse 42 ") and market.contains("35 coins  for sale")
   })
 }
