@@ -13,6 +13,9 @@ import ./week_file { WeekFile }
 // A file is either made where there was none, or written by a save that looks at it first.
 claim never uses files except [files.read, io.save_new, WeekFile.write]
 
+// The claims of handle_quit_keys cover every way to quit, apart from Ctrl-C and signals.
+claim never uses ui.quit except [view.handle_quit_keys]
+
 // A dice game about heating a Roman bath.
 data Options {
   day: u64?,        // play day number N, which always has the same dice

@@ -1,4 +1,5 @@
 // What the screen shows, and what each key does.
+import io
 import extra/term_ui as ui
 import extra/tui { Frame }
 import ./app { App }
@@ -101,6 +102,11 @@ fn handle_quit_keys(edit state: App) {
   // From the second hour until the day ends, it quits only if the question was already open.
   claim if 1 <= (old state.day.chart).size < 12 and old state.mode != :confirming_quit {
     ui.quit never called
+  }
+
+  // While the last save has failed, it quits only if the question was open or a save has worked.
+  claim before ui.quit {
+    old state.saving is not :failed(_) or old state.mode == :confirming_quit or io.update returned _
   }
 
   claim identical(state.day, old state.day)
