@@ -20,6 +20,7 @@
 14. `z` puts my day back exactly as it was before the Enter that ended the last hour. It goes back one hour only, and never into an earlier day.
 15. When I play that hour again, the day goes on just as if I had played it that way the first time.
 16. A save never replaces what something else had already put in FILE.
+17. While the last save has failed, `q` never quits without either saving or asking.
 
 ## Other rules that a player would notice
 - A day begins with 6 logs, every shutter open to the east, and a 5 under room 1 and a 3 under room 2.
@@ -37,10 +38,10 @@
 - The chart's bars share one scale, which goes up to 9, or to the day's greatest heat if that's more.
 - The closing title changes at 30, 45, 60 and 75 coins. From a single day's chart, `r` replays the day and `n` deals another.
 - Any key skips the animation at the end of an hour, and still does its usual job. After the last hour it only brings up the chart, though Ctrl-C still quits.
-- `q` asks first only from the second hour until the day ends. `y` quits, and `n` or Escape stays. Staying goes back to the game, even if `q` was pressed on the rules. Ctrl-C always quits at once.
+- Unless a save has failed, `q` asks first only from the second hour until the day ends. `y` quits, and `n` or Escape stays. Staying goes back to the game, even if `q` was pressed on the rules. Ctrl-C always quits at once.
 - A terminal that's too small to show the game takes only `q`, the question's answers, and the terminal's own keys, such as Ctrl-C. The question can be read whole down to 30 by 6, and stays open when the window shrinks or grows.
-- The animation waits while the terminal is too small, unless `q` asks its question, which skips it. The day has ended by the last hour's animation, so `q` in such a terminal then quits at once.
-- `z` is offered during play and on the chart, even when it would be refused. Once it has worked, `u` takes dice back in the order that it would have before that Enter. Back in the first hour, `q` quits without asking.
+- The animation waits while the terminal is too small, unless `q` asks its question, which skips it. The day has ended by the last hour's animation, so `q` in such a terminal then quits at once, unless saving fails.
+- `z` is offered during play and on the chart, even when it would be refused. Once it has worked, `u` takes dice back in the order that it would have before that Enter. Back in the first hour, `q` quits without asking, unless saving fails.
 - On every screen, a capital letter does just what its small letter does.
 
 ### In a week
@@ -52,7 +53,8 @@
 - Coming back after `z` finds that hour's dice as they were rolled, with no jobs and no turn.
 - Leaving the rules goes back to the market, if that's where I opened them.
 - A random week begins at a day number from 1 to 99,999, and `n` never deals the week that has just ended.
-- The warning that a save failed stays until one succeeds, though a refused key's notice or the rules may cover it. `q` then says that play may be lost. Quitting doesn't save.
+- The warning that a save failed stays until one succeeds, though a notice or the rules may cover it.
+- Each `q` tries a failed save again, even while the question is open, but `y` and Ctrl-C don't. In the last hour's animation, `q` asks if the save fails again, and otherwise only brings up the chart.
 - Coming back writes nothing, so a FILE that can be read but not written opens, and its first save fails.
 - A save that has been damaged or edited isn't a whole saved week.
 - A new week's FILE is made before the screen opens, and stays even if there turns out to be no terminal.

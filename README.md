@@ -58,7 +58,7 @@ From the closing chart, `m` opens the market, and `m` goes back. The market has 
 
 `z` on the closing chart also takes back that evening's rent and purchases. It does nothing at the market.
 
-The week is saved when a day begins, an hour ends or is taken back, or you buy something. You come back to the start of the hour that you left, or to the chart if the day had ended. If a save fails, the game says so and goes on, and the next save tries again.
+The week is saved when a day begins, an hour ends or is taken back, or you buy something. You come back to the start of the hour that you left, or to the chart if the day had ended. If a save fails, the game says so and goes on, and the next save tries again. So does `q`, and if that fails too, it asks before it quits, on any screen. Ctrl-C quits at once.
 
 A save replaces FILE only if it still holds just what this window last read or wrote there, and makes it again if it's gone. If another window or program has changed FILE, the save fails and says so. To keep this window's week, move FILE away before the next save. To go on with the one in FILE, quit and come back. There are three limits:
 - If two windows save at the same instant, either may win, and FILE still opens. On one machine they take turns, and the loser is told. A save fails if it has waited a second for its turn.

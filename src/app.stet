@@ -97,7 +97,9 @@ pub fn App.deal_another_day(edit self) {
   self = App.new(any_day_but(@day_number))
 }
 
-pub fn App.has_progress_to_lose(self) -> Bool { @day.hour() > 1 and not @day.is_over() }
+pub fn App.has_progress_to_lose(self) -> Bool {
+  @saving is :failed(_) or (@day.hour() > 1 and not @day.is_over())
+}
 
 // Any key does this first, so the player never has to wait for a replay.
 pub fn App.dismiss(edit self) {

@@ -8,7 +8,6 @@ import ./game { Game }
 import ./hypocaust { Die, Furnace, Pips, Room, rooms }
 import ./improvements { Improvements }
 import ./screens { Screen }
-import ./view
 
 // The column and row of each room's top left corner.
 const corners = [(9, 1), (9, 8), (32, 1), (32, 8), (55, 1), (55, 8)]
@@ -250,7 +249,7 @@ fn check_screen(screen: Screen, state: App) {
 
 fn type_and_check(edit session: ui.Session, edit state: App, keys: Str) {
   session.send_keys(keys)
-  page = session.render((edit provider) => with ui.View = edit provider { view.show(edit state) })
+  page = screens.render_page(edit session, edit state)
   check_screen(Screen(page), state)
 }
 

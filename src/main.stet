@@ -48,8 +48,10 @@ fn run_on_screen(edit window: Window) -> ui.Ending {
       edit window,
       screen_options,
       (edit draft, edit provider) => with ui.View = edit provider {
-        view.show(edit draft.state)
-        if edit draft.file is some(file) { file.save_if_due(edit draft.state) }
+        view.show(edit draft.state, edit draft.file)
+        if draft.state.saving == :due and edit draft.file is some(file) {
+          file.save(edit draft.state)
+        }
       },
     )
   })

@@ -8,7 +8,7 @@ import server/scenarios {
 import ./main as program
 import ./sample_week { idle_day, keys_for, winning_days, winning_purchases }
 import ./save
-import ./screens { heats_labeled }
+import ./screens { heats_labeled, warns_of_loss }
 
 const changed_warning = "Couldn't save the week (its file has changed). Will try again."
 
@@ -292,7 +292,8 @@ test "z works on a full disk, and says that it wasn't saved" with scenarios {
     main_host().edit_disk(disk => disk.free_bytes = 0)
     screen = press(run, "z")
     expect is_at_hour(screen, [1]) and screen.contains("Couldn't save the week")
-    quit(run)
+    expect warns_of_loss(press(run, "q"))
+    quit(run, "y")
     expect is_at_hour(press(come_back(), ""), [2])
   })
 }
@@ -461,16 +462,6 @@ fn with_unsaved_bellows() -> HostProcess {
   run
 }
 
-// Whether all of the question and its answers can be read, however they're wrapped.
-fn warns_of_loss(screen: Str) -> Bool {
-  screen.words()
-    .list()
-    .join(" ")
-    .contains(
-      "Leave the fires? Saving failed, so only the last good save will be kept. quit y stay n"
-    )
-}
-
 test "q tries a failed save again, and quits if that works" with scenarios {
   on_a_machine(() => {
     run = with_unsaved_bellows()
@@ -500,5 +491,56 @@ test "q asks at the market if the save fails again, and n doesn't begin the next
     move_folder("away", "games")
     market = press(come_back(file: file_in_folder), "m")
     expect market.contains("Purse 42 ") and market.contains("35 coins  for sale")
+  })
+}
+
+test "once q has saved, it goes on as it would have" with scenarios {
+  on_a_machine(() => {
+    run = new_week()
+    set_disk(:full)
+    hours_ended = each(0, 1, 12)
+    _ = press(run, "wwww\rz{"wwww\r ".repeat(hours_ended)}{each("w", "?", "q")}")
+    if each(false, true) { run.resize(30, 6) }
+    set_disk(:sound)
+
+    screen = press(run, "q")
+    if hours_ended == 1 {
+      expect screen.contains("Leave the fires? The week is")
+        and not screen.contains("Couldn't save")
+      quit(run, "y")
+    }
+
+    expect run.exit_code() == 0
+    next = press(come_back(), "")
+    expect if hours_ended == 12 {
+      next.contains("coins in tips")
+    } else {
+      is_at_hour(next, [hours_ended + 1])
+    }
+  })
+}
+
+test "as the last dice creep, q saves again and then only brings up the chart" with scenarios {
+  on_a_machine(() => {
+    run = new_week()
+    set_disk(:full)
+    run.type_text(keys_for(winning_days[0]).trim_suffix(" "))
+    _ = tasks.sleep(100ms)
+    set_disk(:sound)
+
+    chart = press(run, "q")
+    expect chart.contains("67 coins in tips") and run.exit_code() is none
+    expect press(come_back(), "") == chart
+  })
+}
+
+test "Ctrl-C quits at once after a failed save, and doesn't try it again" with scenarios {
+  on_a_machine(() => {
+    run = with_unsaved_bellows()
+    _ = press(run, each("", "q"))
+    move_folder("away", "games")
+    saved = read_file_bytes(file_in_folder)
+    run.type_text("\x03")
+    expect run.wait_for_exit(5s) == 130 and read_file_bytes(file_in_folder) == saved
   })
 }

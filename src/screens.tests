@@ -1,5 +1,17 @@
-// Helpers for tests that read a drawn page by column and row.
+// Helpers for tests that draw a page, and read it by column and row.
+import extra/term_ui as ui
 import extra/tui { Frame, Style }
+import ./app { App }
+import ./view
+import ./week_file { WeekFile }
+
+// Runs the view, with no file to save in.
+pub fn render_page(edit session: ui.Session, edit state: App) -> Frame {
+  var file: WeekFile? = none
+  session.render((edit provider) => with ui.View = edit provider {
+    view.show(edit state, edit file)
+  })
+}
 
 type Cell { char: Char, style: Style }
 pub type Screen { rows: List<List<Cell>> }
@@ -48,3 +60,13 @@ pub fn heats_labeled(screen: Str, label: Str) -> List<Int> {
 }
 
 pub fn next_heats(screen: Str) -> List<Int> { heats_labeled(screen, "next") }
+
+// Whether all of q's question about a failed save can be read, however it's wrapped.
+pub fn warns_of_loss(screen: Str) -> Bool {
+  screen.words()
+    .list()
+    .join(" ")
+    .contains(
+      "Leave the fires? Saving failed, so only the last good save will be kept. quit y stay n"
+    )
+}

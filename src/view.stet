@@ -15,6 +15,7 @@ import ./orders { Job, Slot, can_stoke }
 import ./paint { page_columns, page_rows }
 import ./rules_page
 import ./week { Week, days_in_week }
+import ./week_file { WeekFile }
 
 const job_keys: [(Char, Job); 7] = [
   ('a', :stoke(:a)),
@@ -30,13 +31,13 @@ const replay_tick = 30ms
 const replay_percent_per_tick = 5
 
 // This runs again after every key or timer, so change the state only inside a handler.
-pub fn show(edit state: App) {
+pub fn show(edit state: App, edit file: WeekFile?) {
   ui.with_size((columns, rows) => {
     if columns < page_columns or rows < page_rows {
-      handle_quit_keys(edit state)
+      handle_quit_keys(edit state, edit file)
       show_in_small_terminal(state)
     } else {
-      handle_keys(edit state)
+      handle_keys(edit state, edit file)
       if state.replay is not none and ui.every("replay", replay_tick) {
         state.advance_replay(replay_percent_per_tick)
       }
@@ -69,12 +70,17 @@ fn quit_question(state: App) -> Str {
   }
 }
 
-fn handle_keys(edit state: App) {
+fn handle_keys(edit state: App, edit file: WeekFile?) {
   // A key that skips the day's last replay does nothing else, or it could leave the chart before
-  // that had been seen. Ctrl-C and Ctrl-Z still get through.
+  // that had been seen. Ctrl-C and Ctrl-Z still get through, and q still sees to a failed save.
   ui.intercept_keys(event => {
     is_chart_unseen = state.day.is_over() and state.replay is not none
     state.dismiss()
+    if is_chart_unseen and event is :key(:char('q' | 'Q'), :plain) {
+      retry_failed_save(edit state, edit file)
+      if state.has_progress_to_lose() { state.ask_before_quitting() }
+    }
+
     is_chart_unseen and event is :key(_, :plain)
   })
 
@@ -94,11 +100,11 @@ fn handle_keys(edit state: App) {
     }
   }
 
-  handle_quit_keys(edit state)
+  handle_quit_keys(edit state, edit file)
 }
 
 // These are the only keys that work in a terminal of any size.
-fn handle_quit_keys(edit state: App) {
+fn handle_quit_keys(edit state: App, edit file: WeekFile?) {
   // From the second hour until the day ends, it quits only if the question was already open.
   claim if 1 <= (old state.day.chart).size < 12 and old state.mode != :confirming_quit {
     ui.quit never called
@@ -109,7 +115,7 @@ fn handle_quit_keys(edit state: App) {
     old state.saving is not :failed(_) or old state.mode == :confirming_quit or io.update returned _
   }
 
-  claim identical(state.day, old state.day)
+  claim identical(state.day, old state.day) and state.week == old state.week
 
   if state.mode == :confirming_quit {
     if is_letter_pressed('y') { ui.quit() }
@@ -118,8 +124,13 @@ fn handle_quit_keys(edit state: App) {
 
   // q is next to two of the keys that place dice, so it doesn't throw a day away by itself.
   if is_letter_pressed('q') {
+    retry_failed_save(edit state, edit file)
     if state.has_progress_to_lose() { state.ask_before_quitting() } else { ui.quit() }
   }
+}
+
+fn retry_failed_save(edit state: App, edit file: WeekFile?) {
+  if state.saving is :failed(_) and edit file is some(its_file) { its_file.save(edit state) }
 }
 
 // A capital letter does just what its small letter does.
@@ -191,8 +202,16 @@ fn page_for(state: App) -> Frame {
     draw_footer(edit page, state)
   }
 
+  if state.mode == :confirming_quit { draw_quit_question(edit page, state) }
   page.put(0, page_rows - 3, warning_for(state), paint.warning)
   page
+}
+
+// The question takes the place of any screen's last two rows.
+fn draw_quit_question(edit page: Frame, state: App) {
+  page.put_frame(0, page_rows - 2, Frame.new((page_columns, 2)))
+  page.put(0, page_rows - 2, quit_question(state), paint.warning)
+  paint.labeled(edit page, 0, page_rows - 1, [("quit", "y"), ("stay", "n")])
 }
 
 // A failed save is shown until one succeeds, since the next key would clear a notice unread.
@@ -276,11 +295,6 @@ fn draw_hour(edit page: Frame, day: Game, its_week: Week?, selected: Slot?) {
 }
 
 fn draw_footer(edit page: Frame, state: App) {
-  if state.mode == :confirming_quit {
-    page.put(0, page_rows - 2, quit_question(state), paint.warning)
-    return paint.labeled(edit page, 0, page_rows - 1, [("quit", "y"), ("stay", "n")])
-  }
-
   draw_jobs_on_offer(edit page, state.day.orders.roll[state.selected], state.day.orders.owned)
   var keys: List<(Text, Text)> = [
     ("choose a die", "← →"),

@@ -8,7 +8,7 @@ const left = "\x1b[D"
 const right = "\x1b[C"
 
 fn render(edit session: ui.Session, edit state: App) -> Text {
-  session.render((edit provider) => with ui.View = edit provider { show(edit state) }).text()
+  screens.render_page(edit session, edit state).text()
 }
 
 // Types the keys, and waits for the dice to come to rest.

@@ -43,7 +43,7 @@ fn begin(path: Path, first_day: u64) -> (App, WeekFile) {
   (state, WeekFile { path, own_contents: [contents] })
 }
 
-pub fn WeekFile.save_if_due(edit self, edit state: App) {
+pub fn WeekFile.save(edit self, edit state: App) {
   // What's written reads back as just this week, and this day at the start of its hour.
   claim before WeekFile.write(_, contents) {
     save.decode(contents) is some(saved)
@@ -51,11 +51,10 @@ pub fn WeekFile.save_if_due(edit self, edit state: App) {
       and saved.day == (old state.day).at_start_of_hour()
   }
 
-  // A save is called done only if it was made.
-  claim if old state.saving == :due and state.saving == :done { io.update returned _ }
+  // A save is called done only if it was made, and otherwise it's called failed.
+  claim if state.saving == :done { io.update returned _ } else { state.saving is :failed(_) }
   claim state.week == old state.week and identical(state.day, old state.day)
 
-  if state.saving != :due { return }
   kept = state.week else panic("only a week is saved")
   @write(save.encode(Saved.new(kept, state.day.at_start_of_hour()))) catch e {
     state.saving = :failed(if e.reason == :changed { "its file has changed" } else { "{e.reason}" })

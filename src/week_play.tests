@@ -5,8 +5,7 @@ import ./game { Game }
 import ./improvements { Improvements }
 import ./sample_week { idle_day, keys_for, winning_days, winning_purchases }
 import ./save { Saved }
-import ./screens { next_heats }
-import ./view
+import ./screens { next_heats, warns_of_loss }
 import ./week { FirstDay, Week }
 
 const left = "\x1b[D"
@@ -21,7 +20,7 @@ fn Player.new(take kept: Week = Week.new(1)) -> Player {
 // Types the keys, and returns the screen without waiting for a replay.
 fn Player.press(edit self, keys: Str) -> Text {
   @session.send_keys(keys)
-  @session.render((edit provider) => with ui.View = edit provider { view.show(edit @state) }).text()
+  screens.render_page(edit @session, edit @state).text()
 }
 
 // Plays the hours, such as "wwab ww+aw", and skips the last replay.
@@ -249,6 +248,36 @@ test "a failed save is shown during the replay, on the chart and in the market" 
   _ = player.press("{"wwww\r".repeat(12)}{each("", " ", " m")}")
   player.state.saving = :failed("the disk is full")
   expect player.press("").contains("Couldn't save the week (the disk is full). Will try again.")
+}
+
+test "while saving fails, q asks in every hour and on every screen, and staying does no more" {
+  var player = first_evening()
+  _ = player.press("n{"wwww\r".repeat(each(0..=12))}{each("", " w", " m", " ?", " m?")}")
+  player.state.saving = :failed("the disk is full")
+  player.session.resize(each((80, 24), (30, 6)))
+
+  // Asking skips a replay and leaves the rules.
+  var before = copy player.state
+  before.dismiss()
+  before.mode = :playing
+  for (key, answer) in [("q", "n"), ("Q", "\x1b"), ("qq", "N")] {
+    expect warns_of_loss(player.press(key)) and warns_of_loss(player.press("z1mw\r?"))
+    expect not player.press(answer).contains("Leave the fires?")
+    expect player.state == before and not player.session.has_quit()
+  }
+
+  _ = player.press("qy")
+  expect player.session.has_quit()
+}
+
+test "the question covers all of the chart's keys and the market's" {
+  var player = first_evening()
+  player.state.saving = :failed("the disk is full")
+  expect player.press(each("q", "mq")).lines()[21..].join("\n") == """
+    Couldn't save the week (the disk is full). Will try again.
+    Leave the fires? Saving failed, so only the last good save will be kept.
+    quit y   stay n
+    """
 }
 
 type KeyIndex = Int where 0 <= it < 16
