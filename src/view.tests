@@ -618,3 +618,11 @@ test "the chart offers z, and the rules explain it" {
   expect rules.contains("anywhere. After an\n") and rules.contains("hour ends, z takes it back.")
   expect not rules.contains("final")
 }
+
+test "a line feed, as tmux sends for the keypad's Enter, leaves the rules and ends the hour" {
+  enter = each("\n", "\r\n")
+  (state, screen) = play("?{enter}wwab{enter}")
+  expect screen.contains("Hour 2 of 12   Wood 7 → 7   Tips 2 →")
+  expect state.day.orders.roll == [1, 1, 3, 5] and state.day.orders.jobs == [none; 4]
+  expect play("{to_the_chart()}{enter}") == play(to_the_chart())
+}
