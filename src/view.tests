@@ -349,6 +349,13 @@ test "on every screen, each capital letter does just what its small letter does"
   }
 }
 
+test "on every screen and in every replay, a line feed does just what Enter does" {
+  day_so_far = each("", "wwww\r", whole_day().trim_suffix("\r"), whole_day())
+  size = each((80, 24), (30, 6))
+  state = resized_after("{day_so_far}{each("", " ", " w", " wwww", " ?", " q", " zz")}", size).1
+  expect outcome(state, size, '\n') == outcome(state, size, '\r')
+}
+
 test "the rules can be read at any time, and leave the day as it was" {
   expect screen_after("wwww?").contains("A room's heat is the sum")
   expect screen_after("wwww?u{each("\r", "\x1b", " ", "?")}") == screen_after("wwww")
