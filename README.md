@@ -27,7 +27,7 @@ A day has 12 hours, and each is a round. You roll four dice, and give each one a
 | `z` | Takes back the hour that you last ended, even from the closing chart. |
 | `?` `q` | Shows the rules, or quits. From the second hour until the day ends, `q` asks first. |
 
-Capital letters work too.
+Capital letters work too, and a line feed, which is what tmux sends for the keypad's Enter, does just what Enter does.
 
 `z` puts you where you were just before that Enter, and the same dice come next. Use it as often as you like, but it goes back one hour only. It's refused until you've ended an hour since the day began, since your last `z` that worked, and since you started the program.
 

@@ -85,7 +85,7 @@ fn handle_keys(edit state: App, edit file: WeekFile?) {
   })
 
   match state.mode {
-    :reading_rules => if is_any_pressed([:enter, :escape, :char(' '), :char('?')]) {
+    :reading_rules => if is_enter_pressed() or is_any_pressed([:escape, :char(' '), :char('?')]) {
       state.mode = :playing
     }
     :confirming_quit => {}
@@ -138,6 +138,11 @@ fn is_letter_pressed(small: Char) -> Bool {
   is_any_pressed([:char(small), :char(small.upper_ascii())])
 }
 
+// In tmux, the keypad's Enter comes as a line feed, which is Ctrl-J.
+fn is_enter_pressed() -> Bool {
+  ui.is_pressed(:enter) or ui.is_pressed(:char('j'), mods: :ctrl)
+}
+
 fn is_any_pressed(keys: [tui.Key]) -> Bool {
   for key in keys {
     if ui.is_pressed(key) { return true }
@@ -161,7 +166,7 @@ fn handle_play_keys(edit state: App) {
     state.take_back()
   }
 
-  if ui.is_pressed(:enter) { state.end_hour() }
+  if is_enter_pressed() { state.end_hour() }
 }
 
 // Enter does nothing here, so pressing it once too often can't lose the chart.
