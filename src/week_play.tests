@@ -324,6 +324,18 @@ test "z on the chart takes back the tips, the rent and whatever was bought with 
   expect player.press("\r m") == market
 }
 
+test "z says that the woodshed and the porch furnace have been undone" {
+  var player = first_evening()
+  screen = player.press("12mz")
+  expect screen.contains("Hour 12 of 12") and screen.contains("Tips 64 → 67")
+  expect screen.lines()[21] == "Your purchase of the woodshed and porch furnace has been undone."
+
+  market = player.press("\r m")
+  expect market.contains("Purse 42 ") and market.count("for sale") == 3
+  again = player.press("mz")
+  expect again.contains("Hour 12 of 12") and again.lines()[21] == ""
+}
+
 test "z reopens a week that has just been lost or won" {
   (days_paid, outcome) = each((0, "The week is lost."), (6, "You won the week!"))
   var kept = Week.new(1)
