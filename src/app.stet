@@ -288,6 +288,11 @@ pub fn App.take_back_hour(edit self) {
     identical(self, App { ..old self, notice: @notice }) and not @notice.is_empty()
   }
 
+  // When it works, there's a notice just if I no longer own what I did.
+  claim if old @last_hour is :ended(_) and (old @notice).is_empty() {
+    @notice.is_empty() == (@week?.owned == (old @week)?.owned)
+  }
+
   // It never works twice running.
   claim @last_hour is not :ended(_)
 

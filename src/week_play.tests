@@ -2,7 +2,7 @@
 import extra/term_ui as ui
 import ./app { App, Saving }
 import ./game { Game }
-import ./improvements { Improvements }
+import ./improvements { Improvement, Improvements }
 import ./sample_week { idle_day, keys_for, winning_days, winning_purchases }
 import ./save { Saved }
 import ./screens { next_heats, warns_of_loss }
@@ -334,6 +334,27 @@ test "z says that the woodshed and the porch furnace have been undone" {
   expect market.contains("Purse 42 ") and market.count("for sale") == 3
   again = player.press("mz")
   expect again.contains("Hour 12 of 12") and again.lines()[21] == ""
+}
+
+type Bought = not_at_all | yesterday | tonight
+
+test "z names all that was bought that evening, and nothing else" {
+  bought = [each(Bought.all), each(Bought.all), each(Bought.all)]
+  var rich = Week.new(1), keys = ""
+  rich.close_day(144)
+  for at, improvement in Improvement.all {
+    if bought[at] == :yesterday { rich.buy(improvement) }
+    if bought[at] == :tonight { keys.push_char(improvement.key) }
+  }
+
+  rich.begin_next_day()
+  var player = Player(rich)
+  screen = player.press("{keys_for(idle_day)}m{keys}mz")
+  notice = screen.lines()[21]
+  expect if keys == "" { notice == "" } else { notice.ends_with(" has been undone.") }
+  for at, name in ["woodshed", "porch furnace", "bellows"] {
+    expect notice.contains(name) == (bought[at] == :tonight)
+  }
 }
 
 test "z reopens a week that has just been lost or won" {
