@@ -1,7 +1,7 @@
 # Notes
 
 ## Open question
-- Should `z` work on the closing chart after I've bought something that evening? For now it does, and takes the purchases back along with the tips and the rent, since I'm to be where I was before that Enter. Keeping them could leave the purse negative, so the other choice is to refuse `z` there.
+- If `q` is pressed on the rules and I stay, should I be back on the rules? For now asking leaves them, even after a failed save, and `n` or Escape only closes the question.
 
 ## Rules that must always hold
 1. A room's heat is exactly the sum of the dice beneath it.

@@ -56,7 +56,7 @@ From the closing chart, `m` opens the market, and `m` goes back. The market has 
 | `2` | Porch furnace | 20 | A third furnace, key `p`, feeds room 6. |
 | `3` | Bellows | 35 | `+` (or `=`) and `-` turn the selected die by a pip, within 1 to 6, if it has no job. Only one die in the hand may differ from its roll, and by one pip. |
 
-`z` on the closing chart also takes back that evening's rent and purchases. It does nothing at the market.
+`z` on the closing chart also takes back that evening's tips, rent and purchases, and a notice names each purchase that it undid. It does nothing at the market.
 
 The week is saved when a day begins, an hour ends or is taken back, or you buy something. You come back to the start of the hour that you left, or to the chart if the day had ended. If a save fails, the game says so and goes on, and the next save tries again. So does `q`, and if that fails too, it asks before it quits, on any screen. Ctrl-C quits at once.
 

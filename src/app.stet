@@ -38,7 +38,7 @@ pub type App {
   pub readonly selected: Slot = 0,
   // The dice that were given jobs this hour, with the latest last.
   pub readonly assigned: List<Slot> = [],
-  // Why the last key was refused.
+  // Why the last key was refused, or which purchases it undid.
   pub readonly notice: Text = "",
   pub readonly replay: Replay? = none,
   last_hour: LastHour = :none_today,
@@ -298,6 +298,10 @@ pub fn App.take_back_hour(edit self) {
 
   match @last_hour {
     :ended(before) => {
+      if @week is some(kept) and before.week is some(earlier) {
+        @notice.add(undone_purchases_notice(earlier.owned, kept.owned))
+      }
+
       (@day, @week, @selected, @assigned) =
         (before.day, before.week, before.selected, before.assigned)
       @last_hour = :taken_back
@@ -309,6 +313,15 @@ pub fn App.take_back_hour(edit self) {
       @notice.add("There's no hour to take back. None has ended since you started the program.")
     :taken_back => @notice.add("You can go back only one hour. End this one first.")
   }
+}
+
+// This is empty if nothing was bought.
+fn undone_purchases_notice(before: Improvements, after: Improvements) -> Text {
+  bought = Improvement.all.filter(improvement => after.has(improvement) != before.has(improvement))
+  var names = bought.map(improvement => improvement.title.lower_ascii())
+  last = names.pop() else return ""
+  listed = if names.is_empty() { last } else { "{names.join(", ")} and {last}" }
+  "Your purchase of the {listed} has been undone."
 }
 
 // This is only here to be proved. Ending an hour and taking it back leaves everything as it was,

@@ -319,7 +319,8 @@ test "z on the chart takes back the tips, the rent and whatever was bought with 
   var player = first_evening(), unclosed = Player()
   market = player.press("")
   twelfth_hour = unclosed.press(keys_for(winning_days[0]).trim_suffix("\r "))
-  expect player.press("{each("", "3", "12")}mz") == twelfth_hour
+  screen = player.press("{each("", "3", "12")}mz")
+  expect screen.lines()[..21] == twelfth_hour.lines()[..21] and player.press(" ") == twelfth_hour
   expect player.state.week == Week.new(1)
   expect player.press("\r m") == market
 }
@@ -355,6 +356,21 @@ test "z names all that was bought that evening, and nothing else" {
   for at, name in ["woodshed", "porch furnace", "bellows"] {
     expect notice.contains(name) == (bought[at] == :tonight)
   }
+}
+
+test "z's notice fits with all three, and covers a failed save until the next key" {
+  var rich = Week.new(1)
+  rich.close_day(144)
+  rich.begin_next_day()
+
+  var player = Player(rich)
+  _ = player.press("{keys_for(idle_day)}m321mz")
+  player.state.saving = :failed("the disk is full")
+  player.session.advance(1m)
+  expect player.press("").lines()[21]
+    == "Your purchase of the woodshed, porch furnace and bellows has been undone."
+  expect player.press(left).lines()[21]
+    == "Couldn't save the week (the disk is full). Will try again."
 }
 
 test "z reopens a week that has just been lost or won" {
@@ -398,7 +414,11 @@ test "whatever is played and taken back, a week goes on as if it never had been"
   var careful = Player(rich), hasty = Player(rich)
   for (first, dropped, second) in hours {
     typed = [first, dropped, second].map(presses => presses.map(index => keys[index]).join(""))
-    expect hasty.press("{typed[0]}wwwww\r {typed[1]}z") == careful.press("{typed[0]}wwwww")
+    expected = careful.press("{typed[0]}wwwww")
+    _ = hasty.press("{typed[0]}wwwww\r {typed[1]}")
+    has_bought = hasty.state.week?.owned != careful.state.week?.owned
+    expect hasty.press("z").contains("has been undone.") == has_bought
+    expect hasty.press(if has_bought { " " } else { "" }) == expected
     expect hasty.state.day == careful.state.day and hasty.state.week == careful.state.week
 
     rest = "{typed[2]}wwwww\r m2n"
