@@ -168,7 +168,7 @@ test "a week that's lost later sells nothing, whatever is in the purse" {
   expect market.contains("nothing to sell") and player.state.week == lost
 }
 
-test "a week is won with 31 coins, and the next begins with nothing" {
+fn won_week() -> Player {
   var player = Player()
   for index, hours in winning_days {
     if index > 0 { _ = player.press("n") }
@@ -176,6 +176,11 @@ test "a week is won with 31 coins, and the next begins with nothing" {
     _ = player.press("m{winning_purchases[index]}")
   }
 
+  player
+}
+
+test "a week is won with 31 coins, and the next begins with nothing" {
+  var player = won_week()
   expect player.press("").lines()[2..12].join("\n") == """
       Day    Tips    Rent   Spent   Purse
         1      67      25      35       7
@@ -190,6 +195,32 @@ test "a week is won with 31 coins, and the next begins with nothing" {
     """
   expect player.press("n").starts_with("Day 1 of 7  Purse 0  Rent 25  Hour 1 of")
   expect player.state.day.orders.owned == Improvements {}
+}
+
+fn expect_nothing_sold(edit player: Player, score: Int) {
+  won = copy player.state.week
+  for key in ["1", "2", "3"] {
+    market = player.press(key)
+    expect market.contains("Your score is {score} coins.") and player.state.week == won
+    expect market.contains("The market has nothing to sell now.")
+  }
+}
+
+test "a week that's won with everything owned has nothing to sell" {
+  var player = won_week()
+  expect_nothing_sold(edit player, 31)
+}
+
+test "a week that's won with nothing owned sells nothing, whatever is in the purse" {
+  var rich = Week.new(1)
+  for _ in 0..6 {
+    rich.close_day(144)
+    rich.begin_next_day()
+  }
+
+  var player = Player(rich)
+  _ = player.press("{keys_for(idle_day)}m")
+  expect_nothing_sold(edit player, 489 + player.state.day.tips() - 115)
 }
 
 test "the rules explain the week, and follow each purchase at once" {
