@@ -21,6 +21,7 @@
 15. When I play that hour again, the day goes on just as if I had played it that way the first time.
 16. A save never replaces what something else had already put in FILE.
 17. While the last save has failed, `q` never quits without either saving or asking.
+18. A week that's over sells nothing.
 
 ## Other rules that a player would notice
 - A day begins with 6 logs, every shutter open to the east, and a 5 under room 1 and a 3 under room 2.

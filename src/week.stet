@@ -37,6 +37,14 @@ pub type Week {
       or (entry.rent == 0 and at + 1 == @today and @purse < listed_rent(@today))
   }
 
+  // Once the seventh day has closed, or a rent has gone unpaid, nothing changes the week. This uses
+  // none of the market's rules, so that a slip in those can't spend the score.
+  claim every method {
+    if (old @ledger).size == 7 or (old @ledger).any(entry => entry.rent == 0) {
+      identical(self, old self)
+    }
+  }
+
 pub Week is Bytes
 
 pub type Refusal = market_closed | already_owned | not_enough_coins
