@@ -25,7 +25,7 @@ A day has 12 hours, and each is a round. You roll four dice, and give each one a
 | `u` or Backspace | Takes a die back. |
 | Enter | Ends the hour. |
 | `z` | Takes back the hour that you last ended, even from the closing chart. |
-| `?` `q` | Shows the rules, or quits. From the second hour until the day ends, `q` asks first. |
+| `?` `q` | Shows the rules, or quits. From the second hour until the day ends, or if a week can't be saved, `q` asks first. |
 
 Capital letters work too, and a line feed, which is what tmux sends for the keypad's Enter, does just what Enter does.
 
@@ -68,7 +68,7 @@ A save replaces FILE only if it still holds just what this window last read or w
 It exits with status 1, and leaves FILE alone, if FILE can't be read or created or isn't a whole saved week, if `--day` is given with an existing FILE, or if N is too large for seven days.
 
 ## What's proved
-These hold whatever you own. They're about the game behind the screen: what's drawn, and which key does what, are only tested, apart from the rule on quitting.
+These hold whatever you own. They're about the game behind the screen: what's drawn, and which key does what, are only tested, apart from the rules on quitting.
 
 **Heat**
 - A room's heat is the sum of the dice beneath it.
@@ -92,24 +92,28 @@ These hold whatever you own. They're about the game behind the screen: what's dr
 **The purse**
 - The purse is the finished days' tips less the rent paid and the prices of what you own, and is never negative.
 - A day's tips go in once, as its last hour ends. Its rent then comes out if the purse covers it, and otherwise the week is lost.
-- While the market is selling, you can buy an improvement just if you don't own it and can afford it. That it sells only between days, and so not once the week is won, is only tested.
+- While the market is selling, you can buy an improvement just if you don't own it and can afford it.
+- A week that's won or lost sells nothing. That the market sells on every other evening, and never during a day, is only tested.
 - The next day is dealt from the next day number, with the same purse and improvements.
 
 **Taking back an hour**
 - It restores the day, the dice to come, the selected die, the purse and the ledger exactly as they were before the hour ended. Whatever you placed, turned or bought since is undone. Ending the hour again the same way gives just what it did the first time.
+- When it works, it leaves a notice just if it changed what you own. What that notice says is only tested.
 - You can take back an hour that has just ended, but never two running, one from an earlier day, or one from before you came back to a week. A refusal changes nothing in the day or the week.
 
 **Saving and quitting**
 - What a save writes during play opens as just the week in play, at the start of the hour, with the same dice to come.
 - Ending an hour, taking it back, buying and beginning the next day each mark the week as needing a save. That the save is then made is only tested, and so is the first save, which creates FILE.
-- From the second hour until the day ends, `q` never quits without asking first. Asking changes nothing in the day.
+- Every save during play checks FILE first, and goes ahead just if it's gone or has bytes that this window has noted as its own. That it notes the right ones is only tested.
+- From the second hour until the day ends, `q` never quits without asking first. While the last save has failed, it never quits without either saving or asking. Asking changes nothing in the day or the week.
 
 ## What's only tested
 - **The screen.** Generated days are played by key, and the header, floor plan, hand, guest list, closing chart and ledger are each compared with the game behind them (src/drawing.tests). One screen is compared whole. The animation's first and last frames are checked on generated days. In every frame, dice that set out together are checked to stay in sight, though one may pass over a die that didn't set out with it. Of the colors, only those of the floors, the seated bathers, their likings and heats, and the chart's bars are checked.
-- **The keys,** including which die the arrows select and which `u` takes back when the selected one has no job, keys that cut the animation short, capital letters, and quitting, resizing and putting the terminal back. The question that `q` asks is read back at every size from 30 by 6 to 81 by 25.
-- **`z`:** the screens on which it works, and which reason a refusal gives. Generated weeks in which every hour is taken back and played another way are compared with ones that were played that way at once.
+- **The keys,** including which die the arrows select and which `u` takes back when the selected one has no job, keys that cut the animation short, capital letters, a line feed as Enter, and quitting, resizing and putting the terminal back. The question that `q` asks is read back at every size from 30 by 6 to 81 by 25.
+- **`z`:** the screens on which it works, which reason a refusal gives, and which purchases its notice names. Generated weeks in which every hour is taken back and played another way are compared with ones that were played that way at once.
 - **A week's screens and keys:** its heading, the market and its ledger, the rules, and a week that's won and ones that are lost (src/week_play.tests).
-- **The file:** making it, refusing it, that each save is made before the next key, that a week saved before there was a `z` opens (src/save.tests), and that the file still opens after a kill, a power cut, a failing disk or a second program (src/saving.tests and test/week.py).
+- **The file:** making it, refusing it, that each save is made before the next key, that a week saved before there was a `z` opens (src/save.tests), and that the file still opens after a kill, a power cut, a failing disk or a second program (src/saving.tests and test/week.py). Generated runs of two windows, other writers and a failing disk check which saves are made and which are refused, and what the warning says.
+- **`q` after a failed save:** that it tries the save again before it asks, that the question shows on every screen, and what each answer does.
 - **How a day is dealt:** its dice, its bathers' names and likings, the wood, embers and shutters at dawn, and that `--day N` plays day N.
 - **The balance,** by scripted players of different skill, for a single day only.
 
