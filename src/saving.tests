@@ -448,7 +448,7 @@ test "a file that can't be read isn't replaced, or said to have changed" with sc
 
 const file_in_folder = "games/baths"
 
-fn move_folder(from: Path, to: Path) {
+fn move(from: Path, to: Path) {
   main_host().run_function(() => io.rename(from, to) catch e { panic("{e}") })
 }
 
@@ -457,7 +457,7 @@ fn with_unsaved_bellows() -> HostProcess {
   write_file("games/other", "")
   run = come_back("--day 1", file_in_folder)
   expect press(run, "{keys_for(winning_days[0])}m").contains("Purse 42 ")
-  move_folder("games", "away")
+  move("games", "away")
   expect press(run, "3").contains("Will try again.")
   run
 }
@@ -465,7 +465,7 @@ fn with_unsaved_bellows() -> HostProcess {
 test "q tries a failed save again, and quits if that works" with scenarios {
   on_a_machine(() => {
     run = with_unsaved_bellows()
-    move_folder("away", "games")
+    move("away", "games")
     quit(run)
 
     next = come_back(file: file_in_folder)
@@ -488,7 +488,7 @@ test "q asks at the market if the save fails again, and n doesn't begin the next
     expect warns_of_loss(press(run, "q"))
     quit(run, "y")
 
-    move_folder("away", "games")
+    move("away", "games")
     market = press(come_back(file: file_in_folder), "m")
     expect market.contains("Purse 42 ") and market.contains("35 coins  for sale")
   })
@@ -538,9 +538,95 @@ test "Ctrl-C quits at once after a failed save, and doesn't try it again" with s
   on_a_machine(() => {
     run = with_unsaved_bellows()
     _ = press(run, each("", "q"))
-    move_folder("away", "games")
+    move("away", "games")
     saved = read_file_bytes(file_in_folder)
     run.type_text("\x03")
     expect run.wait_for_exit(5s) == 130 and read_file_bytes(file_in_folder) == saved
+  })
+}
+
+test "a first day that's too large is told from one that isn't a number" with scenarios {
+  on_a_machine(() => {
+    for arguments in [
+      "--week new --day=18446744073709551616",
+      "--day 18446744073709551616 --week=new",
+    ] {
+      run = start_command(arguments, has_terminal: true)
+      expect run.wait_for_exit(5s) == 1
+      expect run.terminal_output().contains("--day is too large for a week of seven days")
+    }
+
+    for day in ["--day tuesday", "--day=-1", "--day="] {
+      expect start_command("--week new {day}", has_terminal: true).wait_for_exit(5s) == 2
+    }
+
+    expect read_file_bytes("new") is none
+  })
+}
+
+test "a week that's begun with no terminal can be come back to" with scenarios {
+  on_a_machine(() => {
+    refused = scenarios.run_command("--week new --day 1")
+    expect refused.exit_code == 1 and refused.stderr.contains("can't use the terminal")
+    expect read_file_bytes("new") is not none
+    expect press(come_back(file: "new"), "wwab\r").contains("Hour 2 of 12  Wood 7 → 7  Tips 2 →")
+  })
+}
+
+test "the rules cover a failed save, and q on them asks at the market" with scenarios {
+  on_a_machine(() => {
+    run = new_week()
+    _ = press(run, keys_for(winning_days[0]))
+    write_file("baths", "hello")
+    rules = press(run, "m3?")
+    expect rules.contains("You tend the fires") and not rules.contains("Couldn't save")
+
+    asking = press(run, "q")
+    expect asking.contains("BATHHOUSE   The market")
+    expect asking.contains(changed_warning) and warns_of_loss(asking)
+
+    market = press(run, "n")
+    expect market.contains("BATHHOUSE   The market") and market.contains("Day 1 of 7   Purse 7 ")
+    expect read_file("baths") == "hello"
+  })
+}
+
+test "as the last dice creep, Q asks on the chart if the save fails again" with scenarios {
+  on_a_machine(() => {
+    run = new_week()
+    _ = press(run, keys_for(winning_days[0].trim_suffix(" wwwa")))
+    write_file("baths", "hello")
+    run.type_text("wwwa\r")
+    _ = tasks.sleep(100ms)
+    asking = press(run, "Q")
+    expect asking.contains("67 coins in tips") and warns_of_loss(asking)
+
+    _ = press(run, "n")
+    remove_file("baths")
+    quit(run)
+    chart = press(come_back(), "")
+    expect chart.contains("67 coins in tips") and chart.contains("Purse 42 ")
+  })
+}
+
+test "a folder in the file's place is a change, and stays until the file is back" with scenarios {
+  on_a_machine(() => {
+    run = new_week()
+    move("baths", "away")
+    main_host().run_function(() => io.make_folders("baths") catch e { panic("{e}") })
+    expect press(run, "wwab\r").contains(changed_warning)
+
+    main_host().run_function(() => {
+      {
+        expect io.list_names("baths").is_empty()
+        io.remove("baths")
+      } catch e {
+        panic("{e}")
+      }
+    })
+
+    move("away", "baths")
+    expect not press(run, "wwwa\r").contains("Couldn't save")
+    expect press(come_back(), "").contains("Hour 3 of 12  Wood 9 → 9  Tips 6 →")
   })
 }

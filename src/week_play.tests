@@ -464,3 +464,20 @@ test "a week's chart offers z, and it fits beside the bellows' keys" {
   expect player.press("m3n").lines()[23]
     == "choose a die ← →  turn it + -  end the hour Enter  undo hour z  rules ?  quit q"
 }
+
+test "m does nothing on the rules, which go back to the chart or to the market" {
+  var player = Player()
+  chart = player.play(winning_days[0])
+  expect player.press("?m ") == chart and chart.contains("67 coins in tips")
+  expect player.press("m?m?").contains("BATHHOUSE   The market")
+}
+
+test "the market's keys do nothing in a small terminal" {
+  var player = first_evening()
+  market = player.press("")
+  player.session.resize((30, 6))
+  expect player.press("3mzn").contains("Enlarge")
+  player.session.resize((80, 24))
+  expect player.press("") == market
+  expect market.contains("Day 1 of 7   Purse 42 ") and market.count("for sale") == 3
+}
