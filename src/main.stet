@@ -9,6 +9,7 @@ import extra/term_ui as ui
 import ./app { App }
 import ./view
 import ./week_file { WeekFile }
+import ./window { Window }
 
 // A file is either made where there was none, or written by a save that looks at it first.
 claim never uses files except [files.read, io.save_new, WeekFile.write]
@@ -24,9 +25,6 @@ data Options {
 
 Options is cli.Cli { day as "--day N", week as "--week FILE" }
 
-// A single day has no file.
-type Window { state: App, file: WeekFile? }
-
 // How long the program has to finish after a signal such as SIGTERM.
 const time_to_stop = 5s
 
@@ -34,11 +32,10 @@ const time_to_stop = 5s
 const screen_options = ui.Options { uses_mouse: false, uses_alt: false }
 
 fn open_window(options: Options) -> Window {
-  path = options.week?.path()
-    else return Window { state: App.new(options.day else app.any_day()), file: none }
-
-  (state, file) = week_file.open(path, options.day)
-  Window { state, file }
+  match options.week {
+    some(file) => Window.open_week(file.path(), options.day)
+    none => Window.without_file(App.new(options.day else app.any_day()))
+  }
 }
 
 // Takes over the terminal, runs the view until it ends, and then puts the terminal back.
@@ -47,12 +44,7 @@ fn run_on_screen(edit window: Window) -> ui.Ending {
     ui.run(
       edit window,
       screen_options,
-      (edit draft, edit provider) => with ui.View = edit provider {
-        view.show(edit draft.state, edit draft.file)
-        if draft.state.saving == :due and edit draft.file is some(file) {
-          file.save(edit draft.state)
-        }
-      },
+      (edit draft, edit provider) => with ui.View = edit provider { view.show(edit draft) },
     )
   })
 

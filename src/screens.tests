@@ -3,14 +3,14 @@ import extra/term_ui as ui
 import extra/tui { Frame, Style }
 import ./app { App }
 import ./view
-import ./week_file { WeekFile }
+import ./window { Window }
 
 // Runs the view, with no file to save in.
 pub fn render_page(edit session: ui.Session, edit state: App) -> Frame {
-  var file: WeekFile? = none
-  session.render((edit provider) => with ui.View = edit provider {
-    view.show(edit state, edit file)
-  })
+  var window = Window.without_file(state)
+  page = session.render((edit provider) => with ui.View = edit provider { view.show(edit window) })
+  state = window.state
+  page
 }
 
 type Cell { char: Char, style: Style }

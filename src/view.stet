@@ -15,7 +15,7 @@ import ./orders { Job, Slot, can_stoke }
 import ./paint { page_columns, page_rows }
 import ./rules_page
 import ./week { Week, days_in_week }
-import ./week_file { WeekFile }
+import ./window { Window }
 
 const job_keys: [(Char, Job); 7] = [
   ('a', :stoke(:a)),
@@ -31,22 +31,28 @@ const replay_tick = 30ms
 const replay_percent_per_tick = 5
 
 // This runs again after every key or timer, so change the state only inside a handler.
-pub fn show(edit state: App, edit file: WeekFile?) {
+pub fn show(edit window: Window) {
   ui.with_size((columns, rows) => {
     if columns < page_columns or rows < page_rows {
-      handle_quit_keys(edit state, edit file)
-      show_in_small_terminal(state)
+      handle_quit_keys(edit window)
+      show_in_small_terminal(window.state)
     } else {
-      handle_keys(edit state, edit file)
-      if state.replay is not none and ui.every("replay", replay_tick) {
-        state.advance_replay(replay_percent_per_tick)
+      handle_keys(edit window)
+      if window.state.replay is not none and ui.every("replay", replay_tick) {
+        window.state.advance_replay(replay_percent_per_tick)
       }
 
       ui.canvas((edit frame) => {
-        frame.put_frame((columns - page_columns) / 2, (rows - page_rows) / 2, page_for(state))
+        frame.put_frame(
+          (columns - page_columns) / 2,
+          (rows - page_rows) / 2,
+          page_for(window.state),
+        )
       })
     }
   })
+
+  window.save_if_due()
 }
 
 fn show_in_small_terminal(state: App) {
@@ -70,67 +76,67 @@ fn quit_question(state: App) -> Str {
   }
 }
 
-fn handle_keys(edit state: App, edit file: WeekFile?) {
+fn handle_keys(edit window: Window) {
   // A key that skips the day's last replay does nothing else, or it could leave the chart before
   // that had been seen. Ctrl-C and Ctrl-Z still get through, and q still sees to a failed save.
   ui.intercept_keys(event => {
-    is_chart_unseen = state.day.is_over() and state.replay is not none
-    state.dismiss()
+    is_chart_unseen = window.state.day.is_over() and window.state.replay is not none
+    window.state.dismiss()
     if is_chart_unseen and event is :key(:char('q' | 'Q'), :plain) {
-      retry_failed_save(edit state, edit file)
-      if state.has_progress_to_lose() { state.ask_before_quitting() }
+      window.retry_failed_save()
+      if window.state.has_progress_to_lose() { window.state.ask_before_quitting() }
     }
 
     is_chart_unseen and event is :key(_, :plain)
   })
 
-  match state.mode {
+  match window.state.mode {
     :reading_rules => if is_enter_pressed() or is_any_pressed([:escape, :char(' '), :char('?')]) {
-      state.mode = :playing
+      window.state.mode = :playing
     }
     :confirming_quit => {}
     :playing => {
-      if ui.is_pressed(:char('?')) { state.mode = :reading_rules }
-      if not state.is_at_market and is_letter_pressed('z') { state.take_back_hour() }
-      if state.day.is_over() {
-        handle_evening_keys(edit state)
+      if ui.is_pressed(:char('?')) { window.state.mode = :reading_rules }
+      if not window.state.is_at_market and is_letter_pressed('z') { window.state.take_back_hour() }
+      if window.state.day.is_over() {
+        handle_evening_keys(edit window.state)
       } else {
-        handle_play_keys(edit state)
+        handle_play_keys(edit window.state)
       }
     }
   }
 
-  handle_quit_keys(edit state, edit file)
+  handle_quit_keys(edit window)
 }
 
 // These are the only keys that work in a terminal of any size.
-fn handle_quit_keys(edit state: App, edit file: WeekFile?) {
+fn handle_quit_keys(edit window: Window) {
   // From the second hour until the day ends, it quits only if the question was already open.
-  claim if 1 <= (old state.day.chart).size < 12 and old state.mode != :confirming_quit {
+  claim if 1 <= (old window.state.day.chart).size < 12
+      and old window.state.mode != :confirming_quit {
     ui.quit never called
   }
 
   // While the last save has failed, it quits only if the question was open or a save has worked.
   claim before ui.quit {
-    old state.saving is not :failed(_) or old state.mode == :confirming_quit or io.update returned _
+    old window.state.saving is not :failed(_)
+      or old window.state.mode == :confirming_quit
+      or io.update returned _
   }
 
-  claim identical(state.day, old state.day) and state.week == old state.week
+  claim identical(window.state.day, old window.state.day)
+    and window.state.week == old window.state.week
 
-  if state.mode == :confirming_quit {
+  if window.state.mode == :confirming_quit {
     if is_letter_pressed('y') { ui.quit() }
-    if is_letter_pressed('n') or ui.is_pressed(:escape) { state.mode = :playing }
+    if is_letter_pressed('n') or ui.is_pressed(:escape) { window.state.mode = :playing }
   }
 
   // q is next to two of the keys that place dice, so it doesn't throw a day away by itself.
   if is_letter_pressed('q') {
-    retry_failed_save(edit state, edit file)
-    if state.has_progress_to_lose() { state.ask_before_quitting() } else { ui.quit() }
+    window.retry_failed_save()
+    if window.state.has_progress_to_lose() { window.state.ask_before_quitting() } else { ui.quit() }
   }
-}
-
-fn retry_failed_save(edit state: App, edit file: WeekFile?) {
-  if state.saving is :failed(_) and edit file is some(its_file) { its_file.save(edit state) }
 }
 
 // A capital letter does just what its small letter does.
