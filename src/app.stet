@@ -101,6 +101,9 @@ pub fn App.has_progress_to_lose(self) -> Bool {
   @saving is :failed(_) or (@day.hour() > 1 and not @day.is_over())
 }
 
+// Whether the day has ended, but its last dice are still seen to move.
+pub fn App.is_closing(self) -> Bool { @day.is_over() and @replay is not none }
+
 // Any key does this first, so the player never has to wait for a replay.
 pub fn App.dismiss(edit self) {
   @notice.clear()

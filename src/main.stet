@@ -7,6 +7,7 @@ import screen_io { ScreenIo }
 import terminal
 import extra/term_ui as ui
 import ./app { App }
+import ./keyboard
 import ./view
 import ./week_file { WeekFile }
 import ./window { Window }
@@ -14,8 +15,8 @@ import ./window { Window }
 // A file is either made where there was none, or written by a save that looks at it first.
 claim never uses files except [files.read, io.save_new, WeekFile.write]
 
-// The claims of handle_quit_keys cover every way to quit, apart from Ctrl-C and signals.
-claim never uses ui.quit except [view.handle_quit_keys]
+// The claims of handle_quit_key cover every way to quit, apart from Ctrl-C and signals.
+claim never uses ui.quit except [keyboard.handle_quit_key]
 
 // A dice game about heating a Roman bath.
 data Options {

@@ -1,8 +1,10 @@
 // A Session runs the view with no terminal. Day 1 begins with the dice 3, 4, 4 and 5, and day 2
 // with 1, 2, 5 and 5.
 import clock { FakeRandom }
+import ./app { App }
 import ./game { Game }
 import ./improvements { Improvements }
+import ./orders { Job }
 import ./sample_week { keys_for, winning_days }
 import ./screens { heats_labeled, next_heats, rows_labeled }
 
