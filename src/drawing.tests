@@ -1,12 +1,12 @@
 // Plays days by key, and compares each part of the screen with the game behind it. What each part
 // should show is worked out here, without the code that draws it.
-import extra/term_ui as ui
 import extra/tui { Color }
 import ./app { App }
 import ./bathers { Bather, Liking }
 import ./game { Game }
 import ./hypocaust { Die, Furnace, Pips, Room, rooms }
 import ./improvements { Improvements }
+import ./player { Player }
 import ./screens { Screen }
 
 // The column and row of each room's top left corner.
@@ -233,7 +233,9 @@ fn check_ledger(screen: Screen, day: Game) {
   expect screen.text_at(47, 16, 33).starts_with("{day.tips()} coin")
 }
 
-fn check_screen(screen: Screen, state: App) {
+fn check_screen_after(edit player: Player, keys: Str) {
+  screen = Screen(player.page_after(keys))
+  state = player.state()
   if state.day.is_over() {
     expect screen.text_at(27, 0, 53) == "The baths close on day {state.day_number}"
     check_chart(screen, state.day)
@@ -245,12 +247,6 @@ fn check_screen(screen: Screen, state: App) {
   check_hand(screen, state)
   check_guest_list(screen, state.day)
   expect screen.text_at(0, 21, 80) == state.notice
-}
-
-fn type_and_check(edit session: ui.Session, edit state: App, keys: Str) {
-  session.send_keys(keys)
-  page = screens.render_page(edit session, edit state)
-  check_screen(Screen(page), state)
 }
 
 table Press | keys: Str {
@@ -274,26 +270,26 @@ test "whatever is typed, the screen shows the game as it stands" (
   hours: [[Press; 6]; 12],
 ) {
   set_time_limit(120s)
-  var state = App.new(number, owned), session = ui.Session.new((80, 24))
+  var player = Player(App.new(number, owned))
   for presses in hours {
-    type_and_check(edit session, edit state, presses.map(press => press.keys).join(""))
+    check_screen_after(edit player, presses.map(press => press.keys).join(""))
 
     // The dice that are left fetch wood, and the arrow skips the replay.
-    while not state.day.orders.is_complete() { state.assign(:fetch_wood) }
-    type_and_check(edit session, edit state, "\r{Press.right.keys}")
+    while not player.state().day.orders.is_complete() { player.state().assign(:fetch_wood) }
+    check_screen_after(edit player, "\r{Press.right.keys}")
   }
 
-  expect state.day.is_over()
+  expect player.state().day.is_over()
 }
 
 // Random play seldom gets this hot. Day 9 begins with 1, 1, 2 and 5, so both furnaces can feed a
 // shut room 1.
 test "a scalding room is shown as it is, and stretches the chart's scale" {
-  var state = App.new(9), session = ui.Session.new((80, 24))
+  var player = Player(App.new(9))
   for keys in ["wscw"] + List.filled(4, "wwab") + List.filled(7, "wwww") {
-    type_and_check(edit session, edit state, keys)
-    type_and_check(edit session, edit state, "\r ")  // The space only skips the replay.
+    check_screen_after(edit player, keys)
+    check_screen_after(edit player, "\r ")  // The space only skips the replay.
   }
 
-  expect state.day.is_over() and state.day.chart[4][0] == 21
+  expect player.state().day.is_over() and player.state().day.chart[4][0] == 21
 }

@@ -1,17 +1,5 @@
-// Helpers for tests that draw a page, and read it by column and row.
-import extra/term_ui as ui
+// Helpers for tests that read a screen.
 import extra/tui { Frame, Style }
-import ./app { App }
-import ./view
-import ./window { Window }
-
-// Runs the view, with no file to save in.
-pub fn render_page(edit session: ui.Session, edit state: App) -> Frame {
-  var window = Window.without_file(state)
-  page = session.render((edit provider) => with ui.View = edit provider { view.show(edit window) })
-  state = window.state
-  page
-}
 
 type Cell { char: Char, style: Style }
 pub type Screen { rows: List<List<Cell>> }

@@ -5,7 +5,7 @@ import ./keyboard
 import ./paint { page_columns, page_rows }
 import ./window { Window }
 
-const replay_tick = 30ms
+pub const replay_tick = 30ms
 const replay_percent_per_tick = 5
 
 // This runs again after every key or timer, so change the state only inside a handler.

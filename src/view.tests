@@ -1,45 +1,12 @@
-// A Session runs the view with no terminal. Day 1 begins with the dice 3, 4, 4 and 5, and day 2
-// with 1, 2, 5 and 5.
-import clock { FakeRandom }
+// Plays single days by key.
 import ./app { App }
 import ./game { Game }
 import ./improvements { Improvements }
 import ./orders { Job }
+import ./player { Player, left, outcome, play, right, screen_after }
 import ./sample_week { keys_for, winning_days }
 import ./screens { heats_labeled, next_heats, rows_labeled }
 
-const left = "\x1b[D"
-const right = "\x1b[C"
-
-fn render(edit session: ui.Session, edit state: App) -> Text {
-  screens.render_page(edit session, edit state).text()
-}
-
-// Types the keys, and waits for the dice to come to rest.
-fn type_keys(edit session: ui.Session, edit state: App, keys: Str) -> Text {
-  session.send_keys(keys)
-  var screen = render(edit session, edit state)
-  while state.replay is not none {
-    session.advance(replay_tick)
-    screen = render(edit session, edit state)
-  }
-
-  screen
-}
-
-// Returns the state and the screen after these keys are typed on a fresh day.
-fn play(
-  keys: Str,
-  size: (Int, Int) = (80, 24),
-  day: u64 = 1,
-  owned: Improvements = Improvements {},
-) -> (App, Text) {
-  var state = App.new(day, owned), session = ui.Session.new(size)
-  screen = type_keys(edit session, edit state, keys)
-  (state, screen)
-}
-
-fn screen_after(keys: Str) -> Text { play(keys).1 }
 fn jobs_after(keys: Str) -> [Job?; 4] { play(keys).0.day.orders.jobs }
 
 test "each key gives the selected die its job, and moves on to an idle one" {
@@ -139,12 +106,12 @@ test "a large terminal has the same page, in its middle" {
 }
 
 test "a day outlasts a spell in a small terminal" {
-  var state = App.new(1), session = ui.Session.new((80, 24))
-  before = type_keys(edit session, edit state, "wwww\r{left}a")
-  session.resize((40, 10))
-  expect type_keys(edit session, edit state, "uwwww\r?").contains("80 by 24")
-  session.resize((80, 24))
-  expect render(edit session, edit state) == before
+  var player = Player()
+  before = player.press_and_wait("wwww\r{left}a")
+  player.resize((40, 10))
+  expect player.press_and_wait("uwwww\r?").contains("80 by 24")
+  player.resize((80, 24))
+  expect player.screen() == before
 }
 
 // Keys that play out any day, and light both furnaces when there's the wood for it.
@@ -190,21 +157,21 @@ test "a day ends with its chart, whichever key is pressed at whatever point of t
 
   finished.advance_replay(each(0, 50, 100))
   for byte in 0..128 {
-    var state = copy finished, session = ui.Session.new((80, 24))
-    screen = type_keys(edit session, edit state, "{Char(u8(byte))}")
+    var player = Player(finished)
+    screen = player.press_and_wait("{Char(u8(byte))}")
     is_ctrl_c = byte == 3
-    expect session.has_quit() == is_ctrl_c and state.day == finished.day
+    expect player.has_quit() == is_ctrl_c and player.state().day == finished.day
     expect is_ctrl_c or screen.contains("coins in tips")
   }
 }
 
 test "n deals the day that it names, and r then replays that one" {
-  var state = App.new(1), session = ui.Session.new((80, 24))
-  _ = type_keys(edit session, edit state, "{to_the_chart()}n")
-  number = state.day_number
-  expect state.day == Game.new(number)
-  _ = type_keys(edit session, edit state, "{to_the_chart()}r")
-  expect state.day_number == number and state.day == Game.new(number)
+  var player = Player()
+  _ = player.press_and_wait("{to_the_chart()}n")
+  number = player.state().day_number
+  expect player.state().day == Game.new(number)
+  _ = player.press_and_wait("{to_the_chart()}r")
+  expect player.state().day_number == number and player.state().day == Game.new(number)
 }
 
 test "n doesn't deal the day that has just been played" {
@@ -217,10 +184,9 @@ test "n and r can't throw away a day that's being played" {
 }
 
 fn has_quit_after(keys: Str) -> Bool {
-  var state = App.new(1), session = ui.Session.new((80, 24))
-  session.send_keys(keys)
-  _ = render(edit session, edit state)
-  session.has_quit()
+  var player = Player()
+  _ = player.press(keys)
+  player.has_quit()
 }
 
 test "q asks first, but only in the middle of a day" {
@@ -246,78 +212,56 @@ fn is_asking(screen: Str) -> Bool {
     .contains("Leave the fires? This day won't be saved. quit y stay n")
 }
 
-// Returns the first screen at the new size, without waiting for a replay.
-fn resize(edit session: ui.Session, edit state: App, size: (Int, Int)) -> Text {
-  session.resize(size)
-  render(edit session, edit state)
-}
-
-// Types the keys without waiting for a replay, which wouldn't end in a small terminal.
-fn press(edit session: ui.Session, edit state: App, keys: Str) -> Text {
-  session.send_keys(keys)
-  render(edit session, edit state)
-}
-
-// Types the keys on day 1 at full size, and then resizes the terminal at once.
-fn resized_after(keys: Str, size: (Int, Int)) -> (ui.Session, App) {
-  var state = App.new(1), session = ui.Session.new((80, 24))
-  _ = press(edit session, edit state, keys)
-  _ = resize(edit session, edit state, size)
-  (session, state)
-}
-
 test "q asks in a small terminal, and after staying no key plays unseen" {
-  var (session, state) = resized_after("wwww\r", (30, 6))
-  expect is_asking(press(edit session, edit state, "q"))
-  expect is_asking(press(edit session, edit state, "qw\r?"))
-  expect press(edit session, edit state, each("n", "\x1b")).contains("Enlarge")
-  _ = press(edit session, edit state, "wy")
+  var player = Player.resized_after("wwww\r", (30, 6))
+  expect is_asking(player.press("q"))
+  expect is_asking(player.press("qw\r?"))
+  expect player.press(each("n", "\x1b")).contains("Enlarge")
+  _ = player.press("wy")
 
-  screen = resize(edit session, edit state, (80, 24))
-  expect screen.contains("Hour 2 of 12   Wood 22 → 22") and state.day.orders.jobs == [none; 4]
-  expect not session.has_quit()
+  screen = player.screen_at((80, 24))
+  expect screen.contains("Hour 2 of 12   Wood 22 → 22")
+    and player.state().day.orders.jobs == [none; 4]
+  expect not player.has_quit()
 }
 
 test "q asks in a small terminal from the second hour to the last, and otherwise quits" {
   hours_ended = each(0..=12)
-  var (session, state) =
-    resized_after("{"wwww\r".repeat(hours_ended)}{each("", "w", " ?")}", (60, 20))
+  var player = Player.resized_after("{"wwww\r".repeat(hours_ended)}{each("", "w", " ?")}", (60, 20))
   should_ask = 1 <= hours_ended <= 11
-  expect is_asking(press(edit session, edit state, "q")) == should_ask
-  expect session.has_quit() != should_ask
+  expect is_asking(player.press("q")) == should_ask
+  expect player.has_quit() != should_ask
 }
 
 test "an open question can be read and answered after the terminal shrinks or grows" {
   sizes = [(80, 24), (60, 20), (30, 6)]
-  var (session, state) = resized_after("wwww\r", each(sizes))
-  expect is_asking(press(edit session, edit state, "q"))
-  expect is_asking(resize(edit session, edit state, each(sizes)))
+  var player = Player.resized_after("wwww\r", each(sizes))
+  expect is_asking(player.press("q"))
+  expect is_asking(player.screen_at(each(sizes)))
 
   answer = each("y", "n", "\x1b")
-  screen = press(edit session, edit state, answer)
-  expect session.has_quit() == (answer == "y")
-  expect session.has_quit() or not is_asking(screen)
+  screen = player.press(answer)
+  expect player.has_quit() == (answer == "y")
+  expect player.has_quit() or not is_asking(screen)
 }
 
 test "the question can be read whole at every size down to 30 by 6" {
-  var (session, state) = resized_after("wwww\rq", (30, 6))
+  var player = Player.resized_after("wwww\rq", (30, 6))
   for columns in 30..=81 {
-    for rows in 6..=25 {
-      expect is_asking(resize(edit session, edit state, (columns, rows)))
-    }
+    for rows in 6..=25 { expect is_asking(player.screen_at((columns, rows))) }
   }
 }
 
 test "q doesn't quit even where there's no room for the question" {
-  var (session, state) = resized_after("wwww\r", each((0, 0), (1, 1), (200, 1), (1, 200)))
-  _ = press(edit session, edit state, "qq")
-  expect not session.has_quit() and is_asking(resize(edit session, edit state, (80, 24)))
+  var player = Player.resized_after("wwww\r", each((0, 0), (1, 1), (200, 1), (1, 200)))
+  _ = player.press("qq")
+  expect not player.has_quit() and is_asking(player.screen_at((80, 24)))
 }
 
 test "Ctrl-C quits a small terminal at once, even if the question is open" {
-  var (session, state) = resized_after("wwww\r{each("", "q")}", (30, 6))
-  _ = press(edit session, edit state, "\x03")
-  expect session.has_quit()
+  var player = Player.resized_after("wwww\r{each("", "q")}", (30, 6))
+  _ = player.press("\x03")
+  expect player.has_quit()
 }
 
 test "capital letters place dice and take them back" {
@@ -331,23 +275,16 @@ test "capital letters place dice and take them back" {
 
 test "Q asks, and Y answers after the terminal has shrunk" {
   expect is_asking(screen_after("wwww\rQ"))
-  var (session, state) = resized_after("wwww\rQ", (60, 20))
-  expect is_asking(render(edit session, edit state)) and not session.has_quit()
-  _ = press(edit session, edit state, "Y")
-  expect session.has_quit()
-}
-
-// The state and the screen after one key, and whether it quit.
-fn outcome(take state: App, size: (Int, Int), key: Char) -> (App, Text, Bool) {
-  var session = ui.Session.new(size)
-  screen = with Random = FakeRandom.new() { press(edit session, edit state, "{key}") }
-  (state, screen, session.has_quit())
+  var player = Player.resized_after("wwww\rQ", (60, 20))
+  expect is_asking(player.screen()) and not player.has_quit()
+  _ = player.press("Y")
+  expect player.has_quit()
 }
 
 test "on every screen, each capital letter does just what its small letter does" {
   keys = each("w", "?", "wwww\r", "wwww\r ", "wwww\r?", "wwww\rq", whole_day(), to_the_chart())
   size = each((80, 24), (30, 6))
-  state = resized_after(keys, size).1
+  state = Player.resized_after(keys, size).state()
   for letter in "abcdefghijklmnopqrstuvwxyz".chars {
     expect outcome(state, size, letter.upper_ascii()) == outcome(state, size, letter)
   }
@@ -356,7 +293,10 @@ test "on every screen, each capital letter does just what its small letter does"
 test "on every screen and in every replay, a line feed does just what Enter does" {
   day_so_far = each("", "wwww\r", whole_day().trim_suffix("\r"), whole_day())
   size = each((80, 24), (30, 6))
-  state = resized_after("{day_so_far}{each("", " ", " w", " wwww", " ?", " q", " zz")}", size).1
+  state = Player.resized_after(
+    "{day_so_far}{each("", " ", " w", " wwww", " ?", " q", " zz")}",
+    size,
+  ).state()
   expect outcome(state, size, '\n') == outcome(state, size, '\r')
 }
 
@@ -377,27 +317,20 @@ test "the rules give the numbers that the game plays by" {
 }
 
 test "dice are seen to creep, and a key cuts that short without being lost" {
-  var state = App.new(1), session = ui.Session.new((80, 24))
-  session.send_keys("wwww\r")
-  var screen = render(edit session, edit state)
-  for _ in 0..6 {
-    session.advance(replay_tick)
-    screen = render(edit session, edit state)
-  }
-
+  var player = Player()
+  var screen = player.press("wwww\r")
+  for _ in 0..6 { screen = player.wait(replay_tick) }
   expect screen.contains("Hour 1 of") and screen.contains("═▶│            5      │")
-  session.send_keys("w")
-  expect render(edit session, edit state).contains("Hour 2 of")
-  expect state.day.orders.jobs == [:fetch_wood, none, none, none]
+  expect player.press("w").contains("Hour 2 of")
+  expect player.state().day.orders.jobs == [:fetch_wood, none, none, none]
 }
 
 test "a replay doesn't offer jobs for a die that has been spent" {
-  var state = App.new(1), session = ui.Session.new((80, 24))
-  session.send_keys("wwww\r")
-  screen = render(edit session, edit state)
+  var player = Player()
+  screen = player.press("wwww\r")
 
   // The first die was a 3, and is now a 1.
-  expect type_keys(edit session, edit state, "s").contains("Room 1 ─── shut")
+  expect player.press_and_wait("s").contains("Room 1 ─── shut")
   expect not screen.contains("This 3:")
 }
 
@@ -408,19 +341,15 @@ test "however soon a key follows Enter, a die that the screen offers is the one 
   pauses: [Ticks; 3],
 ) {
   set_time_limit(120s)
-  var state = App.new(number), session = ui.Session.new((80, 24))
-  _ = type_keys(edit session, edit state, "w")
+  var player = Player(App.new(number))
+  _ = player.press_and_wait("w")
   for ticks in pauses {
-    session.send_keys("www\r")
-    var screen = render(edit session, edit state)
-    for _ in 0..ticks {
-      session.advance(replay_tick)
-      screen = render(edit session, edit state)
-    }
-
-    _ = type_keys(edit session, edit state, "w")
-    if screen.contains("Hour {state.day.hour()} of") {
-      expect screen.contains("This {state.day.orders.logs_fetched()}:") and screen.contains(" ▲ ")
+    var screen = player.press("www\r")
+    for _ in 0..ticks { screen = player.wait(replay_tick) }
+    _ = player.press_and_wait("w")
+    if screen.contains("Hour {player.state().day.hour()} of") {
+      expect screen.contains("This {player.state().day.orders.logs_fetched()}:")
+        and screen.contains(" ▲ ")
     } else {
       expect not screen.contains("This ") and not screen.contains(" ▲ ")
     }
@@ -435,20 +364,20 @@ test "whatever is typed, the sums on the screen add up and its forecast comes tr
 ) {
   set_time_limit(120s)
   keys = ["a", "b", "e", "c", "s", "w", "u", left, right]
-  var state = App.new(number), session = ui.Session.new((80, 24))
+  var player = Player(App.new(number))
   for presses in hours {
-    var screen = type_keys(edit session, edit state, presses.map(index => keys[index]).join(""))
-    while not state.day.orders.is_complete() { screen = type_keys(edit session, edit state, "w") }
+    var screen = player.press_and_wait(presses.map(index => keys[index]).join(""))
+    while not player.state().day.orders.is_complete() { screen = player.press_and_wait("w") }
 
     forecast = rows_labeled(screen, "next")
     expect forecast.size == 6 and forecast.all(((pips, sum)) => pips.sum() == sum)
-    for bather in state.day.bathers {
+    for bather in player.state().day.bathers {
       // A bather is both in a room and on the list.
-      if bather.is_bathing(state.day.hour()) { expect screen.count(bather.name) == 2 }
+      if bather.is_bathing(player.state().day.hour()) { expect screen.count(bather.name) == 2 }
     }
 
     // The arrow skips the replay.
-    expect rows_labeled(type_keys(edit session, edit state, "\r{right}"), "now") == forecast
+    expect rows_labeled(player.press_and_wait("\r{right}"), "now") == forecast
   }
 }
 
@@ -547,18 +476,20 @@ test "a die stays turned when it's taken back, or a rival sends it back" {
 }
 
 test "z takes back the hour, during its replay or after it, and it can be played another way" {
-  var state = App.new(1), session = ui.Session.new((80, 24))
-  before = press(edit session, edit state, "wwww")
-  _ = press(edit session, edit state, "\r")
-  state.advance_replay(each(0, 50, 101))
-  expect press(edit session, edit state, "z") == before
+  var player = Player()
+  before = player.press("wwww")
+  _ = player.press("\r")
+  player.state().advance_replay(each(0, 50, 101))
+  expect player.press("z") == before
   expect before.contains("Hour 1 of 12   Wood 6 → 22   Tips 0 → 2") and before.contains("This 5:")
   expect heats_labeled(before, "now") == [5, 3, 0, 0, 0, 0]
-  expect state.day.orders.roll == [3, 4, 4, 5] and state.day.orders.jobs == [:fetch_wood; 4]
+  expect player.state().day.orders.roll == [3, 4, 4, 5]
+    and player.state().day.orders.jobs == [:fetch_wood; 4]
 
-  after = type_keys(edit session, edit state, "uuuuwwab\r")
+  after = player.press_and_wait("uuuuwwab\r")
   expect after.contains("Hour 2 of 12   Wood 7 → 7   Tips 2 →")
-  expect heats_labeled(after, "now") == [3, 4, 4, 2, 0, 0] and state.day.orders.roll == [1, 1, 3, 5]
+  expect heats_labeled(after, "now") == [3, 4, 4, 2, 0, 0]
+    and player.state().day.orders.roll == [1, 1, 3, 5]
 }
 
 const one_hour_notice = "You can go back only one hour."
@@ -616,10 +547,10 @@ test "z does nothing on the rules or while q is asking" {
 }
 
 test "z does nothing in a small terminal, and works once that has grown" {
-  var (session, state) = resized_after("wwab\r{each("", " ")}", (79, 24))
-  expect outcome(state, (79, 24), 'z').0 == state
-  _ = resize(edit session, edit state, (80, 24))
-  expect press(edit session, edit state, "z") == screen_after("wwab")
+  var player = Player.resized_after("wwab\r{each("", " ")}", (79, 24))
+  expect outcome(player.state(), (79, 24), 'z').0 == player.state()
+  _ = player.screen_at((80, 24))
+  expect player.press("z") == screen_after("wwab")
 }
 
 test "the chart offers z, and the rules explain it" {

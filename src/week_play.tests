@@ -1,35 +1,17 @@
 // Plays weeks by key, with no terminal and no file.
-import extra/term_ui as ui
 import ./app { App, Saving }
 import ./game { Game }
 import ./improvements { Improvement, Improvements }
+import ./player { Player, left, right }
 import ./sample_week { idle_day, keys_for, winning_days, winning_purchases }
 import ./save { Saved }
 import ./screens { next_heats, warns_of_loss }
 import ./week { FirstDay, Week }
 
-const left = "\x1b[D"
-const right = "\x1b[C"
-
-type Player { state: App, session: ui.Session }
-
-fn Player.new(take kept: Week = Week.new(1)) -> Player {
-  Player { state: App.at_dawn(kept), session: ui.Session.new((80, 24)) }
-}
-
-// Types the keys, and returns the screen without waiting for a replay.
-fn Player.press(edit self, keys: Str) -> Text {
-  @session.send_keys(keys)
-  screens.render_page(edit @session, edit @state).text()
-}
-
-// Plays the hours, such as "wwab ww+aw", and skips the last replay.
-fn Player.play(edit self, hours: Str) -> Text { @press(keys_for(hours)) }
-
 test "the day of the week, the purse and tonight's rent are shown until the day closes" {
-  var player = Player()
-  expect player.state.day == Game.new(1)
-  expect player.press("").lines()[0]
+  var player = Player.in_week()
+  expect player.state().day == Game.new(1)
+  expect player.screen().lines()[0]
     == "Day 1 of 7  Purse 0  Rent 25  Hour 1 of 12  Wood 6 → 6  Tips 0 → 2"
 
   last_replay = player.press(keys_for(winning_days[0]).trim_suffix(" "))
@@ -40,14 +22,14 @@ test "the day of the week, the purse and tonight's rent are shown until the day 
 }
 
 test "a week's chart can't be replayed, skipped or paid twice" {
-  var player = Player()
-  chart = player.play(winning_days[0])
+  var player = Player.in_week()
+  chart = player.play_hours(winning_days[0])
   expect player.press(each("r", "n", "1", "wwww\r")) == chart
 }
 
 test "the chart says if the rent wasn't paid" {
-  var player = Player()
-  expect player.play(idle_day).contains("Purse 3   Rent unpaid 25")
+  var player = Player.in_week()
+  expect player.play_hours(idle_day).contains("Purse 3   Rent unpaid 25")
 }
 
 test "the heading fits with a full purse and a full woodpile" {
@@ -57,23 +39,16 @@ test "the heading fits with a full purse and a full woodpile" {
     rich.begin_next_day()
   }
 
-  var player = Player(rich)
+  var player = Player.in_week(rich)
   heading = player.press("wwww\r ".repeat(11)).lines()[0]
   expect heading.starts_with("Day 7 of 7  Purse 489  Rent 115  Hour 12 of 12")
 
   // That leaves room for both of the tips to have three digits.
-  expect player.state.day.orders.wood >= 100 and heading.char_count() <= 76
-}
-
-fn first_evening() -> Player {
-  var player = Player()
-  _ = player.play(winning_days[0])
-  expect player.press("m").contains("Purse 42 ")
-  player
+  expect player.state().day.orders.wood >= 100 and heading.char_count() <= 76
 }
 
 test "the market has the ledger, the rents to come and the improvements" {
-  var player = first_evening()
+  var player = Player.at_first_market()
   expect player.press("3").lines().filter(line => line != "").join("\n") == """
     DICE UNDER THE BATHHOUSE   The market
       Day    Tips    Rent   Spent   Purse
@@ -88,21 +63,21 @@ test "the market has the ledger, the rents to come and the improvements" {
 }
 
 test "m goes between the chart and the market, and the rules go back to the market" {
-  var player = first_evening()
-  market = player.press("")
+  var player = Player.at_first_market()
+  market = player.screen()
   expect player.press(each("m", "M")).contains("67 coins in tips")
   expect player.press("m?1n\r") == market
 }
 
 test "the market's keys do nothing during a day, or as its last dice creep" {
-  var player = first_evening()
+  var player = Player.at_first_market()
   dawn = player.press("N")
   expect player.press("m123nr") == dawn
   expect player.press("{"wwww\r".repeat(12)}m").contains("in tips")
 }
 
 test "what's owned or too dear is refused, and the purse carries over" {
-  var player = first_evening()
+  var player = Player.at_first_market()
   expect player.press("1").contains("Purse 32 ")
   expect player.press("1").contains("You already own the woodshed.\nDay 1 of 7   Purse 32 ")
   market = player.press("2")
@@ -112,12 +87,12 @@ test "what's owned or too dear is refused, and the purse carries over" {
 
   dawn = player.press("n")
   expect dawn.starts_with("Day 2 of 7  Purse 12  Rent 40  Hour 1 of 12  Wood 6 → 6")
-  expect player.state.day == Game.new(2, Improvements { woodshed: true, porch_furnace: true })
+  expect player.state().day == Game.new(2, Improvements { woodshed: true, porch_furnace: true })
   expect player.press("+") == dawn
 }
 
 test "the woodshed's six logs light all three furnaces" {
-  var player = first_evening()
+  var player = Player.at_first_market()
   porch = player.press("12n{right}{right}p")
   expect porch.contains("Wood 6 → 4") and next_heats(porch) == [0, 0, 4, 2, 0, 4]
   expect porch.lines().any(line => line.contains("Sabina") and line.contains("in → 6"))
@@ -128,7 +103,7 @@ test "the woodshed's six logs light all three furnaces" {
 }
 
 test "bought bellows turn one die at a time" {
-  var player = first_evening()
+  var player = Player.at_first_market()
   dawn = player.press("3n")
   expect dawn.contains("Purse 7 ") and player.press("p") == dawn
   expect player.press("-").contains("below 1")
@@ -146,8 +121,8 @@ test "bought bellows turn one die at a time" {
 }
 
 test "a lost week says how short it fell, and n begins another" {
-  var player = Player()
-  _ = player.play(idle_day)
+  var player = Player.in_week()
+  _ = player.play_hours(idle_day)
   market = player.press("m")
   expect market.contains("The week is lost. You fell 22 coins short")
     and market.contains("Purse 3 ")
@@ -155,24 +130,24 @@ test "a lost week says how short it fell, and n begins another" {
 
   Random.below.answer_next(0)  // This would deal the same week again.
   expect player.press("n").starts_with("Day 1 of 7  Purse 0  Rent 25  Hour 1 of")
-  expect player.state.day_number != 1
+  expect player.state().day_number != 1
 }
 
 test "a week that's lost later sells nothing, whatever is in the purse" {
-  var player = first_evening()
+  var player = Player.at_first_market()
   _ = player.press("1n")
-  _ = player.play(idle_day)
-  (lost, purse) = (copy player.state.week, 32 + player.state.day.tips())
+  _ = player.play_hours(idle_day)
+  (lost, purse) = (copy player.state().week, 32 + player.state().day.tips())
   market = player.press("m2")
   expect market.contains("You fell {40 - purse} coins short") and market.contains("Purse {purse} ")
-  expect market.contains("nothing to sell") and player.state.week == lost
+  expect market.contains("nothing to sell") and player.state().week == lost
 }
 
 fn won_week() -> Player {
-  var player = Player()
+  var player = Player.in_week()
   for index, hours in winning_days {
     if index > 0 { _ = player.press("n") }
-    _ = player.play(hours)
+    _ = player.play_hours(hours)
     _ = player.press("m{winning_purchases[index]}")
   }
 
@@ -181,7 +156,7 @@ fn won_week() -> Player {
 
 test "a week is won with 31 coins, and the next begins with nothing" {
   var player = won_week()
-  expect player.press("").lines()[2..12].join("\n") == """
+  expect player.screen().lines()[2..12].join("\n") == """
       Day    Tips    Rent   Spent   Purse
         1      67      25      35       7
         2      87      40      30      24
@@ -194,14 +169,14 @@ test "a week is won with 31 coins, and the next begins with nothing" {
     You won the week! Your score is 31 coins.
     """
   expect player.press("n").starts_with("Day 1 of 7  Purse 0  Rent 25  Hour 1 of")
-  expect player.state.day.orders.owned == Improvements {}
+  expect player.state().day.orders.owned == Improvements {}
 }
 
 fn expect_nothing_sold(edit player: Player, score: Int) {
-  won = copy player.state.week
+  won = copy player.state().week
   for key in ["1", "2", "3"] {
     market = player.press(key)
-    expect market.contains("Your score is {score} coins.") and player.state.week == won
+    expect market.contains("Your score is {score} coins.") and player.state().week == won
     expect market.contains("The market has nothing to sell now.")
   }
 }
@@ -218,9 +193,9 @@ test "a week that's won with nothing owned sells nothing, whatever is in the pur
     rich.begin_next_day()
   }
 
-  var player = Player(rich)
+  var player = Player.in_week(rich)
   _ = player.press("{keys_for(idle_day)}m")
-  expect_nothing_sold(edit player, 489 + player.state.day.tips() - 115)
+  expect_nothing_sold(edit player, 489 + player.state().day.tips() - 115)
 }
 
 test "the rules explain the week, and follow each purchase at once" {
@@ -228,8 +203,8 @@ test "the rules explain the week, and follow each purchase at once" {
   rich.close_day(144)
   rich.begin_next_day()
 
-  var player = Player(rich)
-  _ = player.play(idle_day)
+  var player = Player.in_week(rich)
+  _ = player.play_hours(idle_day)
   bought = "{each("", "1")}{each("", "2")}{each("", "3")}"
   rules = player.press("m{bought}{each("", "n")}?")
   expect rules.contains(if bought.contains("1") { "Burn 2 logs" } else { "Burn 3 logs" })
@@ -246,12 +221,11 @@ test "the rules explain the week, and follow each purchase at once" {
 }
 
 test "q asks in the same hours of a week as of a single day" {
-  var player = first_evening()
+  var player = Player.at_first_market()
   hours_ended = each(0..=12)
   screen = player.press("n{"wwww\r ".repeat(hours_ended)}{each("", "m", "?")}q")
   should_ask = 1 <= hours_ended <= 11
-  expect screen.contains("Leave the fires?") == should_ask
-    and player.session.has_quit() != should_ask
+  expect screen.contains("Leave the fires?") == should_ask and player.has_quit() != should_ask
 }
 
 test "a week's question can be read whole at every size down to 30 by 6" {
@@ -259,13 +233,12 @@ test "a week's question can be read whole at every size down to 30 by 6" {
     (Saving.done, "The week is saved up to the start of this hour."),
     (Saving.failed("full"), "Saving failed, so only the last good save will be kept."),
   )
-  var player = Player()
+  var player = Player.in_week()
   _ = player.press("wwww\rq")
-  player.state.saving = saving
+  player.state().saving = saving
   for columns in 30..=81 {
     for rows in 6..=25 {
-      player.session.resize((columns, rows))
-      expect player.press("")
+      expect player.screen_at((columns, rows))
         .words()
         .list()
         .join(" ")
@@ -275,35 +248,35 @@ test "a week's question can be read whole at every size down to 30 by 6" {
 }
 
 test "a failed save is shown during the replay, on the chart and in the market" {
-  var player = Player()
+  var player = Player.in_week()
   _ = player.press("{"wwww\r".repeat(12)}{each("", " ", " m")}")
-  player.state.saving = :failed("the disk is full")
-  expect player.press("").contains("Couldn't save the week (the disk is full). Will try again.")
+  player.state().saving = :failed("the disk is full")
+  expect player.screen().contains("Couldn't save the week (the disk is full). Will try again.")
 }
 
 test "while saving fails, q asks in every hour and on every screen, and staying does no more" {
-  var player = first_evening()
+  var player = Player.at_first_market()
   _ = player.press("n{"wwww\r".repeat(each(0..=12))}{each("", " w", " m", " ?", " m?")}")
-  player.state.saving = :failed("the disk is full")
-  player.session.resize(each((80, 24), (30, 6)))
+  player.state().saving = :failed("the disk is full")
+  player.resize(each((80, 24), (30, 6)))
 
   // Asking skips a replay and leaves the rules.
-  var before = copy player.state
+  var before = copy player.state()
   before.dismiss()
   before.mode = :playing
   for (key, answer) in [("q", "n"), ("Q", "\x1b"), ("qq", "N")] {
     expect warns_of_loss(player.press(key)) and warns_of_loss(player.press("z1mw\r?"))
     expect not player.press(answer).contains("Leave the fires?")
-    expect player.state == before and not player.session.has_quit()
+    expect player.state() == before and not player.has_quit()
   }
 
   _ = player.press("qy")
-  expect player.session.has_quit()
+  expect player.has_quit()
 }
 
 test "the question covers all of the chart's keys and the market's" {
-  var player = first_evening()
-  player.state.saving = :failed("the disk is full")
+  var player = Player.at_first_market()
+  player.state().saving = :failed("the disk is full")
   expect player.press(each("q", "mq")).lines()[21..].join("\n") == """
     Couldn't save the week (the disk is full). Will try again.
     Leave the fires? Saving failed, so only the last good save will be kept.
@@ -323,41 +296,42 @@ test "whatever is typed, a week that's saved and opened again plays on as one th
   rich.close_day(144)
   rich.begin_next_day()
 
-  var steady = Player(rich), restless = Player(rich)
+  var steady = Player.in_week(rich), restless = Player.in_week(rich)
   for presses in hours {
     typed = "{presses.map(index => keys[index]).join("")}wwww\r m23n"
     expect restless.press(typed) == steady.press(typed)
-    expect restless.state.day == steady.state.day and restless.state.week == steady.state.week
+    expect restless.state().day == steady.state().day
+      and restless.state().week == steady.state().week
 
-    kept = restless.state.week else panic("the week was dropped")
-    contents = save.encode(Saved.new(kept, restless.state.day))
-    restless.state = App.resume(save.decode(contents) else panic("the save didn't open"))
+    kept = restless.state().week else panic("the week was dropped")
+    contents = save.encode(Saved.new(kept, restless.state().day))
+    restless.state() = App.resume(save.decode(contents) else panic("the save didn't open"))
   }
 }
 
 test "z brings back a turned die, and the bellows are still in use" {
-  var player = first_evening()
+  var player = Player.at_first_market()
   before = player.press("3nww+aw")
   expect player.press("\r{each("", "+w")}z") == before
   expect before.starts_with("Day 2 of 7  Purse 7  Rent 40  Hour 1 of 12  Wood 6 → 11")
   expect before.contains("╭───────╮╭───────╮╭ was 5 ╮╭───────╮")
-  orders = player.state.day.orders
+  orders = player.state().day.orders
   expect orders.roll == [1, 2, 6, 5] and orders.jobs[2] == :stoke(:a)
   expect player.press("u+").contains("only one die")
 }
 
 test "z on the chart takes back the tips, the rent and whatever was bought with them" {
-  var player = first_evening(), unclosed = Player()
-  market = player.press("")
+  var player = Player.at_first_market(), unclosed = Player.in_week()
+  market = player.screen()
   twelfth_hour = unclosed.press(keys_for(winning_days[0]).trim_suffix("\r "))
   screen = player.press("{each("", "3", "12")}mz")
   expect screen.lines()[..21] == twelfth_hour.lines()[..21] and player.press(" ") == twelfth_hour
-  expect player.state.week == Week.new(1)
+  expect player.state().week == Week.new(1)
   expect player.press("\r m") == market
 }
 
 test "z says that the woodshed and the porch furnace have been undone" {
-  var player = first_evening()
+  var player = Player.at_first_market()
   screen = player.press("12mz")
   expect screen.contains("Hour 12 of 12") and screen.contains("Tips 64 → 67")
   expect screen.lines()[21] == "Your purchase of the woodshed and porch furnace has been undone."
@@ -380,7 +354,7 @@ test "z names all that was bought that evening, and nothing else" {
   }
 
   rich.begin_next_day()
-  var player = Player(rich)
+  var player = Player.in_week(rich)
   screen = player.press("{keys_for(idle_day)}m{keys}mz")
   notice = screen.lines()[21]
   expect if keys == "" { notice == "" } else { notice.ends_with(" has been undone.") }
@@ -394,11 +368,10 @@ test "z's notice fits with all three, and covers a failed save until the next ke
   rich.close_day(144)
   rich.begin_next_day()
 
-  var player = Player(rich)
+  var player = Player.in_week(rich)
   _ = player.press("{keys_for(idle_day)}m321mz")
-  player.state.saving = :failed("the disk is full")
-  player.session.advance(1m)
-  expect player.press("").lines()[21]
+  player.state().saving = :failed("the disk is full")
+  expect player.wait(1m).lines()[21]
     == "Your purchase of the woodshed, porch furnace and bellows has been undone."
   expect player.press(left).lines()[21]
     == "Couldn't save the week (the disk is full). Will try again."
@@ -412,20 +385,20 @@ test "z reopens a week that has just been lost or won" {
     kept.begin_next_day()
   }
 
-  var player = Player(kept)
+  var player = Player.in_week(kept)
   market = player.press("{keys_for(idle_day)}m")
   expect market.contains(outcome)
-  expect player.press("mz").contains("Hour 12 of 12") and player.state.week == kept
+  expect player.press("mz").contains("Hour 12 of 12") and player.state().week == kept
   expect player.press("\r m") == market
 }
 
 test "z does nothing at the market, and doesn't go back into an earlier day or week" {
-  var player = Player()
-  _ = player.play(each(winning_days[0], idle_day))
+  var player = Player.in_week()
+  _ = player.play_hours(each(winning_days[0], idle_day))
   _ = player.press("m")
-  at_market = copy player.state
+  at_market = copy player.state()
   _ = player.press("z")
-  expect player.state == at_market
+  expect player.state() == at_market
 
   dawn = player.press("n")
   expect player.press("z").contains("None has ended today.") and player.press(" ") == dawn
@@ -442,42 +415,41 @@ test "whatever is played and taken back, a week goes on as if it never had been"
   rich.buy(:bellows)
   rich.begin_next_day()
 
-  var careful = Player(rich), hasty = Player(rich)
+  var careful = Player.in_week(rich), hasty = Player.in_week(rich)
   for (first, dropped, second) in hours {
     typed = [first, dropped, second].map(presses => presses.map(index => keys[index]).join(""))
     expected = careful.press("{typed[0]}wwwww")
     _ = hasty.press("{typed[0]}wwwww\r {typed[1]}")
-    has_bought = hasty.state.week?.owned != careful.state.week?.owned
+    has_bought = hasty.state().week?.owned != careful.state().week?.owned
     expect hasty.press("z").contains("has been undone.") == has_bought
     expect hasty.press(if has_bought { " " } else { "" }) == expected
-    expect hasty.state.day == careful.state.day and hasty.state.week == careful.state.week
+    expect hasty.state().day == careful.state().day and hasty.state().week == careful.state().week
 
     rest = "{typed[2]}wwwww\r m2n"
     expect hasty.press(rest) == careful.press(rest)
-    expect hasty.state == careful.state
+    expect hasty.state() == careful.state()
   }
 }
 
 test "a week's chart offers z, and it fits beside the bellows' keys" {
-  var player = first_evening()
+  var player = Player.at_first_market()
   expect player.press("m").lines()[23] == "market m   undo hour z   rules ?   quit q"
   expect player.press("m3n").lines()[23]
     == "choose a die ← →  turn it + -  end the hour Enter  undo hour z  rules ?  quit q"
 }
 
 test "m does nothing on the rules, which go back to the chart or to the market" {
-  var player = Player()
-  chart = player.play(winning_days[0])
+  var player = Player.in_week()
+  chart = player.play_hours(winning_days[0])
   expect player.press("?m ") == chart and chart.contains("67 coins in tips")
   expect player.press("m?m?").contains("BATHHOUSE   The market")
 }
 
 test "the market's keys do nothing in a small terminal" {
-  var player = first_evening()
-  market = player.press("")
-  player.session.resize((30, 6))
+  var player = Player.at_first_market()
+  market = player.screen()
+  player.resize((30, 6))
   expect player.press("3mzn").contains("Enlarge")
-  player.session.resize((80, 24))
-  expect player.press("") == market
+  expect player.screen_at((80, 24)) == market
   expect market.contains("Day 1 of 7   Purse 42 ") and market.count("for sale") == 3
 }
