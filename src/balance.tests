@@ -2,6 +2,7 @@
 import random
 import ./game { Game }
 import ./orders { Job }
+import ./sample_play { fetch_with_the_rest }
 
 const jobs: [Job; 6] = [
   :fetch_wood,
@@ -15,10 +16,7 @@ const jobs: [Job; 6] = [
 type Player = idle | careless | stoker | careful
 
 fn finish_hour(edit day: Game) {
-  for slot in 0..4 {
-    if day.orders.jobs[slot] is none { day.assign(slot, :fetch_wood) }
-  }
-
+  fetch_with_the_rest(edit day)
   day.end_hour()
 }
 

@@ -7,7 +7,7 @@ import ./game { Game }
 import ./hypocaust { Die, Furnace, Pips, Room, rooms }
 import ./improvements { Improvements }
 import ./player { Player }
-import ./screens { Screen }
+import ./screens { Screen, squeezed }
 
 // The column and row of each room's top left corner.
 const corners = [(9, 1), (9, 8), (32, 1), (32, 8), (55, 1), (55, 8)]
@@ -145,9 +145,6 @@ table range_of(liking: Liking) -> Str {
   :warm => "warm 4-6"
   :hot  => "hot 7-9"
 }
-
-// Joins a table's columns by single spaces.
-fn squeezed(line: Str) -> Text { line.words().list().join(" ") }
 
 fn prospect(bather: Bather, room: Room, heat: Int) -> Text {
   walk = match bather.last_room() {

@@ -1,5 +1,6 @@
 import ./improvements { Improvements }
 import ./orders { Job }
+import ./sample_play { fetch_with_the_rest }
 import ./screens { Screen }
 
 test "every die of a crowd is drawn, up to the ten that a room could hold" {
@@ -32,10 +33,7 @@ fn watch_hour(edit day: Game, jobs: [Job; 4]) {
     day.assign(slot, job) catch _ {}
   }
 
-  for slot in 0..4 {
-    if day.orders.jobs[slot] is none { day.assign(slot, :fetch_wood) }
-  }
-
+  fetch_with_the_rest(edit day)
   expect creeping_faces(day, 0) == faces_of(day.floor)
   last_seen = creeping_faces(day, 100)
   day.end_hour()

@@ -1,11 +1,7 @@
+import ./sample_play { fetch_with_the_rest }
+
 fn game_with(roll: Roll) -> Game {
   Game { ..Game.new(1), orders: Orders.new(roll, wood_at_dawn) }
-}
-
-fn fetch_with_the_rest(edit day: Game) {
-  for slot in 0..4 {
-    if day.orders.jobs[slot] is none { day.assign(slot, :fetch_wood) }
-  }
 }
 
 test "the forecast follows each order, and the hour ends as it said" {
@@ -74,7 +70,7 @@ test "every day has four bathers of each liking, and no two share a name" (numbe
 
 test "the start of an hour has the dice as they were rolled, with no jobs" {
   var day = Game.new(2, Improvements { bellows: true })
-  for slot in 0..4 { day.assign(slot, :fetch_wood) }
+  fetch_with_the_rest(edit day)
   day.end_hour()
 
   start = copy day

@@ -4,6 +4,7 @@ import ./game { Game }
 import ./hypocaust { Shutter }
 import ./improvements { Improvements }
 import ./orders { Job, Slot, Turn }
+import ./sample_play { fetch_with_the_rest }
 
 type Guest { ideal: Int, arrival: Int, hours: Int = 0, room: Int = 0, tips: Int = 0 }
 
@@ -159,10 +160,7 @@ test "a day, and each forecast in it, agrees with the model" (
       }
     }
 
-    for slot in 0..4 {
-      if day.orders.jobs[slot] is none { day.assign(slot, :fetch_wood) }
-    }
-
+    fetch_with_the_rest(edit day)
     model.play_hour(roll, day.orders.jobs)
     day.end_hour()
     expect day.chart[day.chart.size - 1][..] == model.heats() and day.orders.wood == model.wood

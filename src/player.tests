@@ -5,7 +5,7 @@ import extra/term_ui as ui
 import extra/tui { Frame }
 import ./app { App }
 import ./improvements { Improvements }
-import ./sample_week { keys_for, winning_days }
+import ./sample_play { keys_for, winning_days }
 import ./view { replay_tick }
 import ./week { Week }
 import ./window { Window }

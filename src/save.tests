@@ -1,10 +1,11 @@
 import codec
+import ./sample_play { fetch_with_the_rest }
 
 // The first day of a week, after this many hours of fetching wood.
 fn saved_after(hours: Int) -> Saved {
   var kept = Week.new(1), day = Game.new(1)
   for _ in 0..hours {
-    for slot in 0..4 { day.assign(slot, :fetch_wood) }
+    fetch_with_the_rest(edit day)
     day.end_hour()
   }
 

@@ -6,9 +6,9 @@ import server/scenarios {
   HostProcess, main_host, read_file, read_file_bytes, remove_file, start_command, write_file,
 }
 import ./main as program
-import ./sample_week { idle_day, keys_for, winning_days, winning_purchases }
+import ./sample_play { idle_day, keys_for, winning_days, winning_purchases }
 import ./save
-import ./screens { heats_labeled, warns_of_loss }
+import ./screens { heats_labeled, is_asking }
 
 const changed_warning = "Couldn't save the week (its file has changed). Will try again."
 
@@ -149,13 +149,13 @@ test "a failed save is shown until the next one works, and play goes on" with sc
     expect press(run, "wwww\rq").contains("The week is saved up to the start of this hour.")
     saved = read_file_bytes("baths")
 
-    main_host().edit_disk(disk => disk.free_bytes = 0)
+    set_disk(:full)
     screen = press(run, "nwwww\rw")
     expect screen.contains("Hour 3 of") and screen.lines()[21].starts_with("Couldn't save the week")
     expect press(run, "q").contains("Saving failed, so only the last good save will be kept.")
     expect read_file_bytes("baths") == saved
 
-    main_host().edit_disk(disk => disk.free_bytes = 1_000_000)
+    set_disk(:sound)
     expect not press(run, "nwww\r").contains("Couldn't save")
     quit(run, "qy")
     expect press(come_back(), "").contains("Hour 4 of")
@@ -277,7 +277,7 @@ test "z leaves the file as the hour began, after a closing, a purchase or a turn
 test "z is refused on a chart that was come back to, and saves nothing" with scenarios {
   on_a_machine(() => {
     quit(new_week(), "{keys_for(winning_days[0])}q")
-    main_host().edit_disk(disk => disk.free_bytes = 0)
+    set_disk(:full)
     run = come_back()
     chart = press(run, "")
     expect press(run, "z").contains("None has ended since you started the program.")
@@ -289,10 +289,10 @@ test "z works on a full disk, and says that it wasn't saved" with scenarios {
   on_a_machine(() => {
     run = new_week()
     _ = press(run, "wwab\r")
-    main_host().edit_disk(disk => disk.free_bytes = 0)
+    set_disk(:full)
     screen = press(run, "z")
     expect is_at_hour(screen, [1]) and screen.contains("Couldn't save the week")
-    expect warns_of_loss(press(run, "q"))
+    expect is_asking(press(run, "q"), :failed_save)
     quit(run, "y")
     expect is_at_hour(press(come_back(), ""), [2])
   })
@@ -480,12 +480,12 @@ test "q asks at the market if the save fails again, and n doesn't begin the next
   on_a_machine(() => {
     run = with_unsaved_bellows()
     unsaved = press(run, "")
-    expect warns_of_loss(press(run, "q"))
+    expect is_asking(press(run, "q"), :failed_save)
     expect press(run, "n") == unsaved and unsaved.contains("Day 1 of 7   Purse 7 ")
 
     run.resize(30, 6)
     expect press(run, "").contains("Enlarge")
-    expect warns_of_loss(press(run, "q"))
+    expect is_asking(press(run, "q"), :failed_save)
     quit(run, "y")
 
     move("away", "games")
@@ -583,7 +583,7 @@ test "the rules cover a failed save, and q on them asks at the market" with scen
 
     asking = press(run, "q")
     expect asking.contains("BATHHOUSE   The market")
-    expect asking.contains(changed_warning) and warns_of_loss(asking)
+    expect asking.contains(changed_warning) and is_asking(asking, :failed_save)
 
     market = press(run, "n")
     expect market.contains("BATHHOUSE   The market") and market.contains("Day 1 of 7   Purse 7 ")
@@ -599,7 +599,7 @@ test "as the last dice creep, Q asks on the chart if the save fails again" with 
     run.type_text("wwwa\r")
     _ = tasks.sleep(100ms)
     asking = press(run, "Q")
-    expect asking.contains("67 coins in tips") and warns_of_loss(asking)
+    expect asking.contains("67 coins in tips") and is_asking(asking, :failed_save)
 
     _ = press(run, "n")
     remove_file("baths")

@@ -49,12 +49,17 @@ pub fn heats_labeled(screen: Str, label: Str) -> List<Int> {
 
 pub fn next_heats(screen: Str) -> List<Int> { heats_labeled(screen, "next") }
 
-// Whether all of q's question about a failed save can be read, however it's wrapped.
-pub fn warns_of_loss(screen: Str) -> Bool {
-  screen.words()
-    .list()
-    .join(" ")
-    .contains(
-      "Leave the fires? Saving failed, so only the last good save will be kept. quit y stay n"
-    )
+// What q's question can say.
+pub table Question | warning: Str {
+  single_day       | "This day won't be saved."
+  saved_week       | "The week is saved up to the start of this hour."
+  failed_save      | "Saving failed, so only the last good save will be kept."
 }
+
+// Whether all of the question and its answers can be read, however they're wrapped.
+pub fn is_asking(screen: Str, question: Question = :single_day) -> Bool {
+  squeezed(screen).contains("Leave the fires? {question.warning} quit y stay n")
+}
+
+// Joins a table's columns, or wrapped lines, by single spaces.
+pub fn squeezed(text: Str) -> Text { text.words().list().join(" ") }

@@ -4,8 +4,8 @@ import ./game { Game }
 import ./improvements { Improvements }
 import ./orders { Job }
 import ./player { Player, left, outcome, play, right, screen_after }
-import ./sample_week { keys_for, winning_days }
-import ./screens { heats_labeled, next_heats, rows_labeled }
+import ./sample_play { keys_for, winning_days }
+import ./screens { heats_labeled, is_asking, next_heats, rows_labeled }
 
 fn jobs_after(keys: Str) -> [Job?; 4] { play(keys).0.day.orders.jobs }
 
@@ -202,14 +202,6 @@ test "q asks first in every hour from the second to the last" {
 test "the question says how to answer it, and Escape stays" {
   expect screen_after("wwww\rq").contains("This day won't be saved.\nquit y   stay n")
   expect screen_after("wwww\rq\x1b") == screen_after("wwww\r")
-}
-
-// Whether all of the question and its answers can be read, however they're wrapped.
-fn is_asking(screen: Str) -> Bool {
-  screen.words()
-    .list()
-    .join(" ")
-    .contains("Leave the fires? This day won't be saved. quit y stay n")
 }
 
 test "q asks in a small terminal, and after staying no key plays unseen" {

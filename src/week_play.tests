@@ -3,9 +3,9 @@ import ./app { App, Saving }
 import ./game { Game }
 import ./improvements { Improvement, Improvements }
 import ./player { Player, left, right }
-import ./sample_week { idle_day, keys_for, winning_days, winning_purchases }
+import ./sample_play { idle_day, keys_for, rich_week, winning_days, winning_purchases }
 import ./save { Saved }
-import ./screens { next_heats, warns_of_loss }
+import ./screens { Question, is_asking, next_heats }
 import ./week { FirstDay, Week }
 
 test "the day of the week, the purse and tonight's rent are shown until the day closes" {
@@ -33,13 +33,7 @@ test "the chart says if the rent wasn't paid" {
 }
 
 test "the heading fits with a full purse and a full woodpile" {
-  var rich = Week.new(1)
-  for _ in 0..6 {
-    rich.close_day(144)
-    rich.begin_next_day()
-  }
-
-  var player = Player.in_week(rich)
+  var player = Player.in_week(rich_week(days_paid: 6))
   heading = player.press("wwww\r ".repeat(11)).lines()[0]
   expect heading.starts_with("Day 7 of 7  Purse 489  Rent 115  Hour 12 of 12")
 
@@ -187,23 +181,13 @@ test "a week that's won with everything owned has nothing to sell" {
 }
 
 test "a week that's won with nothing owned sells nothing, whatever is in the purse" {
-  var rich = Week.new(1)
-  for _ in 0..6 {
-    rich.close_day(144)
-    rich.begin_next_day()
-  }
-
-  var player = Player.in_week(rich)
+  var player = Player.in_week(rich_week(days_paid: 6))
   _ = player.press("{keys_for(idle_day)}m")
   expect_nothing_sold(edit player, 489 + player.state().day.tips() - 115)
 }
 
 test "the rules explain the week, and follow each purchase at once" {
-  var rich = Week.new(1)
-  rich.close_day(144)
-  rich.begin_next_day()
-
-  var player = Player.in_week(rich)
+  var player = Player.in_week(rich_week())
   _ = player.play_hours(idle_day)
   bought = "{each("", "1")}{each("", "2")}{each("", "3")}"
   rules = player.press("m{bought}{each("", "n")}?")
@@ -229,20 +213,14 @@ test "q asks in the same hours of a week as of a single day" {
 }
 
 test "a week's question can be read whole at every size down to 30 by 6" {
-  (saving, kept) = each(
-    (Saving.done, "The week is saved up to the start of this hour."),
-    (Saving.failed("full"), "Saving failed, so only the last good save will be kept."),
-  )
+  (saving, question) =
+    each((Saving.done, Question.saved_week), (Saving.failed("full"), Question.failed_save))
   var player = Player.in_week()
   _ = player.press("wwww\rq")
   player.state().saving = saving
   for columns in 30..=81 {
     for rows in 6..=25 {
-      expect player.screen_at((columns, rows))
-        .words()
-        .list()
-        .join(" ")
-        .contains("Leave the fires? {kept} quit y stay n")
+      expect is_asking(player.screen_at((columns, rows)), question)
     }
   }
 }
@@ -265,7 +243,8 @@ test "while saving fails, q asks in every hour and on every screen, and staying 
   before.dismiss()
   before.mode = :playing
   for (key, answer) in [("q", "n"), ("Q", "\x1b"), ("qq", "N")] {
-    expect warns_of_loss(player.press(key)) and warns_of_loss(player.press("z1mw\r?"))
+    expect is_asking(player.press(key), :failed_save)
+      and is_asking(player.press("z1mw\r?"), :failed_save)
     expect not player.press(answer).contains("Leave the fires?")
     expect player.state() == before and not player.has_quit()
   }
@@ -292,10 +271,7 @@ test "whatever is typed, a week that's saved and opened again plays on as one th
 ) {
   set_time_limit(120s)
   keys = ["a", "b", "p", "e", "c", "s", "u", "+", "-", right, "m", "1", "2", "3", "n", "r"]
-  var rich = Week.new(first_day)
-  rich.close_day(144)
-  rich.begin_next_day()
-
+  rich = rich_week(first_day: first_day)
   var steady = Player.in_week(rich), restless = Player.in_week(rich)
   for presses in hours {
     typed = "{presses.map(index => keys[index]).join("")}wwww\r m23n"
@@ -346,15 +322,13 @@ type Bought = not_at_all | yesterday | tonight
 
 test "z names all that was bought that evening, and nothing else" {
   bought = [each(Bought.all), each(Bought.all), each(Bought.all)]
-  var rich = Week.new(1), keys = ""
-  rich.close_day(144)
+  var owned = List<Improvement>(), keys = ""
   for at, improvement in Improvement.all {
-    if bought[at] == :yesterday { rich.buy(improvement) }
+    if bought[at] == :yesterday { owned.push(improvement) }
     if bought[at] == :tonight { keys.push_char(improvement.key) }
   }
 
-  rich.begin_next_day()
-  var player = Player.in_week(rich)
+  var player = Player.in_week(rich_week(bought: owned))
   screen = player.press("{keys_for(idle_day)}m{keys}mz")
   notice = screen.lines()[21]
   expect if keys == "" { notice == "" } else { notice.ends_with(" has been undone.") }
@@ -364,11 +338,7 @@ test "z names all that was bought that evening, and nothing else" {
 }
 
 test "z's notice fits with all three, and covers a failed save until the next key" {
-  var rich = Week.new(1)
-  rich.close_day(144)
-  rich.begin_next_day()
-
-  var player = Player.in_week(rich)
+  var player = Player.in_week(rich_week())
   _ = player.press("{keys_for(idle_day)}m321mz")
   player.state().saving = :failed("the disk is full")
   expect player.wait(1m).lines()[21]
@@ -379,12 +349,7 @@ test "z's notice fits with all three, and covers a failed save until the next ke
 
 test "z reopens a week that has just been lost or won" {
   (days_paid, outcome) = each((0, "The week is lost."), (6, "You won the week!"))
-  var kept = Week.new(1)
-  for _ in 0..days_paid {
-    kept.close_day(144)
-    kept.begin_next_day()
-  }
-
+  kept = rich_week(days_paid)
   var player = Player.in_week(kept)
   market = player.press("{keys_for(idle_day)}m")
   expect market.contains(outcome)
@@ -410,11 +375,7 @@ test "whatever is played and taken back, a week goes on as if it never had been"
 ) {
   set_time_limit(120s)
   keys = ["a", "b", "p", "e", "c", "s", "w", "u", "uu", "+", "-", left, right, "m1m", "m2m", "m3m"]
-  var rich = Week.new(first_day)
-  rich.close_day(144)
-  rich.buy(:bellows)
-  rich.begin_next_day()
-
+  rich = rich_week(first_day: first_day, bought: [:bellows])
   var careful = Player.in_week(rich), hasty = Player.in_week(rich)
   for (first, dropped, second) in hours {
     typed = [first, dropped, second].map(presses => presses.map(index => keys[index]).join(""))
