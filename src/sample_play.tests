@@ -1,6 +1,7 @@
 // Ways to play hours, days and weeks, which several files of tests share.
 import ./game { Game }
 import ./improvements { Improvement }
+import ./player { left }
 import ./week { FirstDay, Tips, Week }
 
 // These win the week that begins with day 1, if each evening has its purchases. Each word is the
@@ -22,6 +23,12 @@ pub const idle_day = "wwww wwww wwww wwww wwww wwww wwww wwww wwww wwww wwww www
 
 // Each hour ends with Enter, and a space skips the last replay.
 pub fn keys_for(hours: Str) -> Text { "{hours.replace(" ", "\r")}\r " }
+
+// Keys that play out any day, and light both furnaces when there's the wood for it.
+pub fn whole_day() -> Text { "{left}a{left}{left}bwwww\r".repeat(12) }
+
+// The space skips the last replay, so that the next key is the chart's.
+pub fn to_the_chart() -> Text { "{whole_day()} " }
 
 pub fn fetch_with_the_rest(edit day: Game) {
   for slot in 0..4 {

@@ -1,42 +1,16 @@
 // Plays weeks through the real main, on a simulated machine with a terminal and a disk.
 import io
 import tasks
-import extra/tui
 import server/scenarios {
   HostProcess, main_host, read_file, read_file_bytes, remove_file, start_command, write_file,
 }
-import ./main as program
+import ./machine {
+  DiskHealth, changed_warning, come_back, is_at_hour, move, new_week, on_a_machine, press, quit,
+  set_disk,
+}
 import ./sample_play { idle_day, keys_for, winning_days, winning_purchases }
 import ./save
 import ./screens { heats_labeled, is_asking }
-
-const changed_warning = "Couldn't save the week (its file has changed). Will try again."
-
-fn on_a_machine(scene: fn()) { scenarios.run(program.main, autostart: false, scene) }
-
-// Types the keys, and returns the screen once it has come to rest.
-fn press(run: HostProcess, keys: Str) -> Text {
-  run.type_text(keys)
-  _ = tasks.sleep(5s)
-  var pane = tui.Pane.new(80, 24, 0)
-  _ = pane.push(run.terminal_output().bytes)
-  pane.frame(0).text()
-}
-
-// Starts the program, and gets past the rules.
-fn come_back(options: Str = "", file: Str = "baths") -> HostProcess {
-  run = start_command("--week {file} {options}", has_terminal: true)
-  expect press(run, "").contains("You tend the fires")
-  run.type_text("\r")
-  run
-}
-
-fn new_week() -> HostProcess { come_back("--day 1") }
-
-fn quit(run: HostProcess, keys: Str = "q") {
-  run.type_text(keys)
-  expect run.wait_for_exit(5s) == 0
-}
 
 test "after a kill, play goes on from the start of the hour, to the same chart" with scenarios {
   on_a_machine(() => {
@@ -170,11 +144,6 @@ test "a single day writes nothing" with scenarios {
     quit(run)
     main_host().edit_disk(disk => { expect disk.files.is_empty() })
   })
-}
-
-// Whether it's the start of one of these hours.
-fn is_at_hour(screen: Str, hours: [Int]) -> Bool {
-  hours.any(hour => screen.starts_with("Day 1 of 7  Purse 0  Rent 25  Hour {hour} of"))
 }
 
 test "whatever fails as a week begins and an hour ends, any file that's left opens" with scenarios {
@@ -344,16 +313,6 @@ test "text that's put in the file stays, and saving goes on once it's deleted" w
   })
 }
 
-// A save on a disk that can't sync its folder is reported as failed, though it replaces the file.
-type DiskHealth = sound | full | cant_sync_folder
-
-fn set_disk(health: DiskHealth) {
-  main_host().edit_disk(disk => {
-    disk.free_bytes = if health == :full { 0 } else { 1_000_000_000 }
-    disk.syncs_before_failure = if health == :cant_sync_folder { 1 } else { none }
-  })
-}
-
 fn holds_hour_shown(contents: List<u8>?, screen: Str) -> Bool {
   contents is some(found)
     and save.decode(found) is some(saved)
@@ -447,10 +406,6 @@ test "a file that can't be read isn't replaced, or said to have changed" with sc
 }
 
 const file_in_folder = "games/baths"
-
-fn move(from: Path, to: Path) {
-  main_host().run_function(() => io.rename(from, to) catch e { panic("{e}") })
-}
 
 // Buys the bellows on the first evening, while the file's folder is away.
 fn with_unsaved_bellows() -> HostProcess {

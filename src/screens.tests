@@ -1,6 +1,8 @@
 // Helpers for tests that read a screen.
 import extra/tui { Frame, Style }
 
+pub const going_out_notice = "A 1 would go out before it reached a room."
+
 type Cell { char: Char, style: Style }
 pub type Screen { rows: List<List<Cell>> }
 

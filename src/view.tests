@@ -4,8 +4,8 @@ import ./game { Game }
 import ./improvements { Improvements }
 import ./orders { Job }
 import ./player { Player, left, outcome, play, right, screen_after }
-import ./sample_play { keys_for, winning_days }
-import ./screens { heats_labeled, is_asking, next_heats, rows_labeled }
+import ./sample_play { keys_for, to_the_chart, whole_day, winning_days }
+import ./screens { going_out_notice, heats_labeled, is_asking, next_heats, rows_labeled }
 
 fn jobs_after(keys: Str) -> [Job?; 4] { play(keys).0.day.orders.jobs }
 
@@ -52,8 +52,6 @@ test "a die isn't wasted on a shutter that's already set" {
 test "a fire with no wood is refused, with the reason" {
   expect screen_after("csab\r{left}a").contains("A fire needs 3 logs")
 }
-
-const going_out_notice = "A 1 would go out before it reached a room."
 
 test "a furnace refuses a 1, with the reason, and the 1 stays selected" {
   (state, screen) = play(each("a", "b", "ab"), day: 2)
@@ -113,12 +111,6 @@ test "a day outlasts a spell in a small terminal" {
   player.resize((80, 24))
   expect player.screen() == before
 }
-
-// Keys that play out any day, and light both furnaces when there's the wood for it.
-fn whole_day() -> Text { "{left}a{left}{left}bwwww\r".repeat(12) }
-
-// The space skips the last replay, so that the next key is the chart's.
-fn to_the_chart() -> Text { "{whole_day()} " }
 
 test "the day ends with every room's heat at every hour, and each bather's tips" {
   (state, screen) = play(whole_day())
