@@ -84,6 +84,12 @@ pub fn play(
 
 pub fn screen_after(keys: Str) -> Text { play(keys).1 }
 
+pub fn has_quit_after(keys: Str) -> Bool {
+  var player = Player()
+  _ = player.press(keys)
+  player.has_quit()
+}
+
 // The state and the screen after one key, and whether it quit.
 pub fn outcome(take state: App, size: (Int, Int), key: Char) -> (App, Text, Bool) {
   var player = Player(state, size)

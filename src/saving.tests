@@ -1,8 +1,7 @@
 // Plays weeks through the real main, on a simulated machine with a terminal and a disk.
 import io
-import tasks
 import server/scenarios {
-  HostProcess, main_host, read_file, read_file_bytes, remove_file, start_command, write_file,
+  main_host, read_file, read_file_bytes, remove_file, start_command, write_file,
 }
 import ./machine {
   DiskHealth, changed_warning, come_back, is_at_hour, move, new_week, on_a_machine, press, quit,
@@ -405,101 +404,6 @@ test "a file that can't be read isn't replaced, or said to have changed" with sc
   })
 }
 
-const file_in_folder = "games/baths"
-
-// Buys the bellows on the first evening, while the file's folder is away.
-fn with_unsaved_bellows() -> HostProcess {
-  write_file("games/other", "")
-  run = come_back("--day 1", file_in_folder)
-  expect press(run, "{keys_for(winning_days[0])}m").contains("Purse 42 ")
-  move("games", "away")
-  expect press(run, "3").contains("Will try again.")
-  run
-}
-
-test "q tries a failed save again, and quits if that works" with scenarios {
-  on_a_machine(() => {
-    run = with_unsaved_bellows()
-    move("away", "games")
-    quit(run)
-
-    next = come_back(file: file_in_folder)
-    expect press(next, "").contains("67 coins in tips")
-    market = press(next, "m")
-    expect market.contains("Purse 7 ") and market.contains("35 coins  owned")
-  })
-}
-
-test "q asks at the market if the save fails again, and n doesn't begin the next day"
-    with scenarios {
-  on_a_machine(() => {
-    run = with_unsaved_bellows()
-    unsaved = press(run, "")
-    expect is_asking(press(run, "q"), :failed_save)
-    expect press(run, "n") == unsaved and unsaved.contains("Day 1 of 7   Purse 7 ")
-
-    run.resize(30, 6)
-    expect press(run, "").contains("Enlarge")
-    expect is_asking(press(run, "q"), :failed_save)
-    quit(run, "y")
-
-    move("away", "games")
-    market = press(come_back(file: file_in_folder), "m")
-    expect market.contains("Purse 42 ") and market.contains("35 coins  for sale")
-  })
-}
-
-test "once q has saved, it goes on as it would have" with scenarios {
-  on_a_machine(() => {
-    run = new_week()
-    set_disk(:full)
-    hours_ended = each(0, 1, 12)
-    _ = press(run, "wwww\rz{"wwww\r ".repeat(hours_ended)}{each("w", "?", "q")}")
-    if each(false, true) { run.resize(30, 6) }
-    set_disk(:sound)
-
-    screen = press(run, "q")
-    if hours_ended == 1 {
-      expect screen.contains("Leave the fires? The week is")
-        and not screen.contains("Couldn't save")
-      quit(run, "y")
-    }
-
-    expect run.exit_code() == 0
-    next = press(come_back(), "")
-    expect if hours_ended == 12 {
-      next.contains("coins in tips")
-    } else {
-      is_at_hour(next, [hours_ended + 1])
-    }
-  })
-}
-
-test "as the last dice creep, q saves again and then only brings up the chart" with scenarios {
-  on_a_machine(() => {
-    run = new_week()
-    set_disk(:full)
-    run.type_text(keys_for(winning_days[0]).trim_suffix(" "))
-    _ = tasks.sleep(100ms)
-    set_disk(:sound)
-
-    chart = press(run, "q")
-    expect chart.contains("67 coins in tips") and run.exit_code() is none
-    expect press(come_back(), "") == chart
-  })
-}
-
-test "Ctrl-C quits at once after a failed save, and doesn't try it again" with scenarios {
-  on_a_machine(() => {
-    run = with_unsaved_bellows()
-    _ = press(run, each("", "q"))
-    move("away", "games")
-    saved = read_file_bytes(file_in_folder)
-    run.type_text("\x03")
-    expect run.wait_for_exit(5s) == 130 and read_file_bytes(file_in_folder) == saved
-  })
-}
-
 test "a first day that's too large is told from one that isn't a number" with scenarios {
   on_a_machine(() => {
     for arguments in [
@@ -525,42 +429,6 @@ test "a week that's begun with no terminal can be come back to" with scenarios {
     expect refused.exit_code == 1 and refused.stderr.contains("can't use the terminal")
     expect read_file_bytes("new") is not none
     expect press(come_back(file: "new"), "wwab\r").contains("Hour 2 of 12  Wood 7 → 7  Tips 2 →")
-  })
-}
-
-test "the rules cover a failed save, and q on them asks at the market" with scenarios {
-  on_a_machine(() => {
-    run = new_week()
-    _ = press(run, keys_for(winning_days[0]))
-    write_file("baths", "hello")
-    rules = press(run, "m3?")
-    expect rules.contains("You tend the fires") and not rules.contains("Couldn't save")
-
-    asking = press(run, "q")
-    expect asking.contains("BATHHOUSE   The market")
-    expect asking.contains(changed_warning) and is_asking(asking, :failed_save)
-
-    market = press(run, "n")
-    expect market.contains("BATHHOUSE   The market") and market.contains("Day 1 of 7   Purse 7 ")
-    expect read_file("baths") == "hello"
-  })
-}
-
-test "as the last dice creep, Q asks on the chart if the save fails again" with scenarios {
-  on_a_machine(() => {
-    run = new_week()
-    _ = press(run, keys_for(winning_days[0].trim_suffix(" wwwa")))
-    write_file("baths", "hello")
-    run.type_text("wwwa\r")
-    _ = tasks.sleep(100ms)
-    asking = press(run, "Q")
-    expect asking.contains("67 coins in tips") and is_asking(asking, :failed_save)
-
-    _ = press(run, "n")
-    remove_file("baths")
-    quit(run)
-    chart = press(come_back(), "")
-    expect chart.contains("67 coins in tips") and chart.contains("Purse 42 ")
   })
 }
 

@@ -3,9 +3,9 @@ import ./app { App }
 import ./game { Game }
 import ./improvements { Improvements }
 import ./orders { Job }
-import ./player { Player, left, outcome, play, right, screen_after }
+import ./player { Player, has_quit_after, left, outcome, play, right, screen_after }
 import ./sample_play { keys_for, to_the_chart, whole_day, winning_days }
-import ./screens { going_out_notice, heats_labeled, is_asking, next_heats, rows_labeled }
+import ./screens { going_out_notice, heats_labeled, next_heats, rows_labeled }
 
 fn jobs_after(keys: Str) -> [Job?; 4] { play(keys).0.day.orders.jobs }
 
@@ -175,79 +175,6 @@ test "n and r can't throw away a day that's being played" {
   expect screen_after("wwww\r{left}a{each("n", "r")}") == screen_after("wwww\r{left}a")
 }
 
-fn has_quit_after(keys: Str) -> Bool {
-  var player = Player()
-  _ = player.press(keys)
-  player.has_quit()
-}
-
-test "q asks first, but only in the middle of a day" {
-  expect has_quit_after("q") and has_quit_after("{to_the_chart()}q") and has_quit_after("wwww\rqy")
-  expect not has_quit_after("wwww\rqq") and not has_quit_after("wwww\rqny")
-  expect screen_after("wwww\rqwn") == screen_after("wwww\r")
-}
-
-test "q asks first in every hour from the second to the last" {
-  expect not has_quit_after("{"wwww\r".repeat(each(1..=11))}q")
-}
-
-test "the question says how to answer it, and Escape stays" {
-  expect screen_after("wwww\rq").contains("This day won't be saved.\nquit y   stay n")
-  expect screen_after("wwww\rq\x1b") == screen_after("wwww\r")
-}
-
-test "q asks in a small terminal, and after staying no key plays unseen" {
-  var player = Player.resized_after("wwww\r", (30, 6))
-  expect is_asking(player.press("q"))
-  expect is_asking(player.press("qw\r?"))
-  expect player.press(each("n", "\x1b")).contains("Enlarge")
-  _ = player.press("wy")
-
-  screen = player.screen_at((80, 24))
-  expect screen.contains("Hour 2 of 12   Wood 22 → 22")
-    and player.state().day.orders.jobs == [none; 4]
-  expect not player.has_quit()
-}
-
-test "q asks in a small terminal from the second hour to the last, and otherwise quits" {
-  hours_ended = each(0..=12)
-  var player = Player.resized_after("{"wwww\r".repeat(hours_ended)}{each("", "w", " ?")}", (60, 20))
-  should_ask = 1 <= hours_ended <= 11
-  expect is_asking(player.press("q")) == should_ask
-  expect player.has_quit() != should_ask
-}
-
-test "an open question can be read and answered after the terminal shrinks or grows" {
-  sizes = [(80, 24), (60, 20), (30, 6)]
-  var player = Player.resized_after("wwww\r", each(sizes))
-  expect is_asking(player.press("q"))
-  expect is_asking(player.screen_at(each(sizes)))
-
-  answer = each("y", "n", "\x1b")
-  screen = player.press(answer)
-  expect player.has_quit() == (answer == "y")
-  expect player.has_quit() or not is_asking(screen)
-}
-
-test "the question can be read whole at every size down to 30 by 6" {
-  var player = Player.resized_after("wwww\rq", (30, 6))
-  for columns in 30..=81 {
-    for rows in 6..=25 { expect is_asking(player.screen_at((columns, rows))) }
-  }
-}
-
-test "q doesn't quit even where there's no room for the question" {
-  var player = Player.resized_after("wwww\r", each((0, 0), (1, 1), (200, 1), (1, 200)))
-  _ = player.press("qq")
-  expect not player.has_quit() and is_asking(player.screen_at((80, 24)))
-}
-
-test "Ctrl-C quits a small terminal at once, even if the question is open" {
-  var player = Player.resized_after("wwww\r{each("", "q")}", (30, 6))
-  _ = player.press("\x03")
-  expect player.has_quit()
-}
-
 test "capital letters place dice and take them back" {
   screen = screen_after("SWBA")
   expect screen == screen_after("swba")
@@ -255,14 +182,6 @@ test "capital letters place dice and take them back" {
 
   undone = screen_after("SWBAU")
   expect undone.contains("Wood 6 → 7") and next_heats(undone)[0] == 0
-}
-
-test "Q asks, and Y answers after the terminal has shrunk" {
-  expect is_asking(screen_after("wwww\rQ"))
-  var player = Player.resized_after("wwww\rQ", (60, 20))
-  expect is_asking(player.screen()) and not player.has_quit()
-  _ = player.press("Y")
-  expect player.has_quit()
 }
 
 test "on every screen, each capital letter does just what its small letter does" {

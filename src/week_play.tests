@@ -1,11 +1,11 @@
 // Plays weeks by key, with no terminal and no file.
-import ./app { App, Saving }
+import ./app { App }
 import ./game { Game }
 import ./improvements { Improvement, Improvements }
 import ./player { Player, left, right }
 import ./sample_play { idle_day, keys_for, rich_week, winning_days, winning_purchases }
 import ./save { Saved }
-import ./screens { Question, is_asking, next_heats }
+import ./screens { next_heats }
 import ./week { FirstDay, Week }
 
 test "the day of the week, the purse and tonight's rent are shown until the day closes" {
@@ -204,63 +204,11 @@ test "the rules explain the week, and follow each purchase at once" {
     """
 }
 
-test "q asks in the same hours of a week as of a single day" {
-  var player = Player.at_first_market()
-  hours_ended = each(0..=12)
-  screen = player.press("n{"wwww\r ".repeat(hours_ended)}{each("", "m", "?")}q")
-  should_ask = 1 <= hours_ended <= 11
-  expect screen.contains("Leave the fires?") == should_ask and player.has_quit() != should_ask
-}
-
-test "a week's question can be read whole at every size down to 30 by 6" {
-  (saving, question) =
-    each((Saving.done, Question.saved_week), (Saving.failed("full"), Question.failed_save))
-  var player = Player.in_week()
-  _ = player.press("wwww\rq")
-  player.state().saving = saving
-  for columns in 30..=81 {
-    for rows in 6..=25 {
-      expect is_asking(player.screen_at((columns, rows)), question)
-    }
-  }
-}
-
 test "a failed save is shown during the replay, on the chart and in the market" {
   var player = Player.in_week()
   _ = player.press("{"wwww\r".repeat(12)}{each("", " ", " m")}")
   player.state().saving = :failed("the disk is full")
   expect player.screen().contains("Couldn't save the week (the disk is full). Will try again.")
-}
-
-test "while saving fails, q asks in every hour and on every screen, and staying does no more" {
-  var player = Player.at_first_market()
-  _ = player.press("n{"wwww\r".repeat(each(0..=12))}{each("", " w", " m", " ?", " m?")}")
-  player.state().saving = :failed("the disk is full")
-  player.resize(each((80, 24), (30, 6)))
-
-  // Asking skips a replay and leaves the rules.
-  var before = copy player.state()
-  before.dismiss()
-  before.mode = :playing
-  for (key, answer) in [("q", "n"), ("Q", "\x1b"), ("qq", "N")] {
-    expect is_asking(player.press(key), :failed_save)
-      and is_asking(player.press("z1mw\r?"), :failed_save)
-    expect not player.press(answer).contains("Leave the fires?")
-    expect player.state() == before and not player.has_quit()
-  }
-
-  _ = player.press("qy")
-  expect player.has_quit()
-}
-
-test "the question covers all of the chart's keys and the market's" {
-  var player = Player.at_first_market()
-  player.state().saving = :failed("the disk is full")
-  expect player.press(each("q", "mq")).lines()[21..].join("\n") == """
-    Couldn't save the week (the disk is full). Will try again.
-    Leave the fires? Saving failed, so only the last good save will be kept.
-    quit y   stay n
-    """
 }
 
 type KeyIndex = Int where 0 <= it < 16
