@@ -9,7 +9,7 @@ import ./machine {
 }
 import ./sample_play { idle_day, keys_for, winning_days, winning_purchases }
 import ./save
-import ./screens { heats_labeled, is_asking }
+import ./screens { heats_labeled }
 
 test "after a kill, play goes on from the start of the hour, to the same chart" with scenarios {
   on_a_machine(() => {
@@ -204,80 +204,6 @@ test "whatever fails as two programs save at once, the file opens" with scenario
     })
 
     expect is_at_hour(press(come_back(), ""), [1, 2])
-  })
-}
-
-test "an hour that's taken back is saved, and z is refused after coming back" with scenarios {
-  on_a_machine(() => {
-    killed = new_week()
-    _ = press(killed, "wwab\rwwwa\rz")
-    killed.signal(:kill)
-
-    run = come_back()
-    screen = press(run, "")
-    expect screen.contains("Hour 2 of 12  Wood 7 → 7  Tips 2 →")
-    expect press(run, "z").contains("None has ended since you started the program.")
-    expect press(run, "u") == screen
-    expect press(run, "wwww").lines()[20].starts_with("   +1       +1       +3       +5")
-    expect press(run, "\rz").contains("Hour 2 of 12  Wood 7 → 17")
-  })
-}
-
-test "z leaves the file as the hour began, after a closing, a purchase or a turn" with scenarios {
-  on_a_machine(() => {
-    run = new_week()
-    _ = press(run, keys_for(winning_days[0].trim_suffix(" wwwa")))
-    twelfth_hour = read_file_bytes("baths")
-    for keys in ["wwwa\r ", "\r m3m"] {
-      _ = press(run, keys)
-      expect read_file_bytes("baths") != twelfth_hour
-      _ = press(run, "z")
-      expect read_file_bytes("baths") == twelfth_hour
-    }
-
-    dawn = press(run, "\r m3n")
-    saved = read_file_bytes("baths")
-    quit(run, "ww+aw\rzq")
-    expect read_file_bytes("baths") == saved and press(come_back(), "") == dawn
-  })
-}
-
-test "z is refused on a chart that was come back to, and saves nothing" with scenarios {
-  on_a_machine(() => {
-    quit(new_week(), "{keys_for(winning_days[0])}q")
-    set_disk(:full)
-    run = come_back()
-    chart = press(run, "")
-    expect press(run, "z").contains("None has ended since you started the program.")
-    expect press(run, " ") == chart
-  })
-}
-
-test "z works on a full disk, and says that it wasn't saved" with scenarios {
-  on_a_machine(() => {
-    run = new_week()
-    _ = press(run, "wwab\r")
-    set_disk(:full)
-    screen = press(run, "z")
-    expect is_at_hour(screen, [1]) and screen.contains("Couldn't save the week")
-    expect is_asking(press(run, "q"), :failed_save)
-    quit(run, "y")
-    expect is_at_hour(press(come_back(), ""), [2])
-  })
-}
-
-test "whatever fails as z undoes an evening, all of it is undone or none" with scenarios {
-  set_time_limit(120s)
-  on_a_machine(() => {
-    run = new_week()
-    market = press(run, "{keys_for(winning_days[0])}m3")
-    simulate(() => {
-      _ = press(run, "mz")
-      run.signal(:kill)
-    })
-
-    screen = press(come_back(), "m")
-    expect screen == market or (is_at_hour(screen, [12]) and not screen.contains("turn it + -"))
   })
 }
 

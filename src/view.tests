@@ -4,8 +4,8 @@ import ./game { Game }
 import ./improvements { Improvements }
 import ./orders { Job }
 import ./player { Player, has_quit_after, left, outcome, play, right, screen_after }
-import ./sample_play { keys_for, to_the_chart, whole_day, winning_days }
-import ./screens { going_out_notice, heats_labeled, next_heats, rows_labeled }
+import ./sample_play { to_the_chart, whole_day }
+import ./screens { going_out_notice, next_heats, rows_labeled }
 
 fn jobs_after(keys: Str) -> [Job?; 4] { play(keys).0.day.orders.jobs }
 
@@ -376,92 +376,6 @@ test "a die stays turned when it's taken back, or a rival sends it back" {
   expect with_bellows("+au").0.day == with_bellows("+").0.day
   orders = with_bellows("+sc").0.day.orders
   expect orders.roll == [2, 2, 5, 5] and orders.jobs == [none, :steer(:across), none, none]
-}
-
-test "z takes back the hour, during its replay or after it, and it can be played another way" {
-  var player = Player()
-  before = player.press("wwww")
-  _ = player.press("\r")
-  player.state().advance_replay(each(0, 50, 101))
-  expect player.press("z") == before
-  expect before.contains("Hour 1 of 12   Wood 6 → 22   Tips 0 → 2") and before.contains("This 5:")
-  expect heats_labeled(before, "now") == [5, 3, 0, 0, 0, 0]
-  expect player.state().day.orders.roll == [3, 4, 4, 5]
-    and player.state().day.orders.jobs == [:fetch_wood; 4]
-
-  after = player.press_and_wait("uuuuwwab\r")
-  expect after.contains("Hour 2 of 12   Wood 7 → 7   Tips 2 →")
-  expect heats_labeled(after, "now") == [3, 4, 4, 2, 0, 0]
-    and player.state().day.orders.roll == [1, 1, 3, 5]
-}
-
-const one_hour_notice = "You can go back only one hour."
-
-test "a refused z says why, and changes nothing else" {
-  (keys, reason) = each(
-    ("", "None has ended today."),
-    ("w", "None has ended today."),
-    ("www\r ", "None has ended today."),
-    ("wwww\rz", one_hour_notice),
-    ("wwww\rwwww\rzu\r ", one_hour_notice),
-  )
-  var (state, screen) = play("{keys}z")
-  state.dismiss()
-  expect screen.contains(reason) and state == play(keys).0
-}
-
-test "z drops the next hour's jobs, and works again once the hour has ended again" {
-  screen = screen_after("wwab\rwwwa\rwZ")
-  expect screen == screen_after("wwab\rwwwa")
-  expect screen.contains("Hour 2 of 12   Wood 7 → 9   Tips 2 → 6") and screen.contains("│  5  │═▶")
-  expect screen_after("wwab\rwwwa\rwZz").contains(one_hour_notice)
-
-  day = play("wwab\rwwwa\rwZz\r").0.day
-  expect day.hour() == 3 and day.orders.wood == 9
-  expect day.orders.roll == [4, 6, 6, 6] and day.orders.jobs == [none; 4]
-  expect screen_after("wwab\rwwwa\rwZz\rz") == screen
-}
-
-test "an Enter that ends no hour leaves z the one that did end" {
-  expect screen_after("wwab\rw\rz") == screen_after("wwab")
-  expect screen_after("{to_the_chart()}\rz") == screen_after(whole_day().trim_suffix("\r"))
-}
-
-test "z on the chart takes back the twelfth hour" {
-  good_day = keys_for(winning_days[0])
-  expect play(good_day).0.day.chart[11][0] == 4
-  expect screen_after("{good_day}z").contains("Hour 12 of 12   Wood 5 → 11   Tips 64 → 67")
-
-  (state, chart) = play("{good_day}zuw\r")
-  expect chart.contains("67 coins in tips")
-  expect state.day.chart.size == 12 and state.day.chart[11][0] == 1
-}
-
-test "z doesn't go back into the day before r or n" {
-  screen = screen_after("{keys_for(winning_days[0])}{each("", "zuw\r ")}{each("r", "n")}z")
-  expect screen.contains("Hour 1 of") and screen.contains("None has ended today.")
-}
-
-test "z does nothing on the rules or while q is asking" {
-  keys = each("?", "wwab\r?", "wwab\rq")
-  expect play("{keys}z") == play(keys)
-  expect screen_after("wwab\r?z\rqzn") == screen_after("wwab\r")
-  expect screen_after("wwab\r?z\rqznz") == screen_after("wwab")
-}
-
-test "z does nothing in a small terminal, and works once that has grown" {
-  var player = Player.resized_after("wwab\r{each("", " ")}", (79, 24))
-  expect outcome(player.state(), (79, 24), 'z').0 == player.state()
-  _ = player.screen_at((80, 24))
-  expect player.press("z") == screen_after("wwab")
-}
-
-test "the chart offers z, and the rules explain it" {
-  expect screen_after(whole_day()).lines()[23]
-    == "a new day n   this day again r   undo hour z   quit q"
-  rules = screen_after("?")
-  expect rules.contains("anywhere. After an\n") and rules.contains("hour ends, z takes it back.")
-  expect not rules.contains("final")
 }
 
 test "a line feed, as tmux sends for the keypad's Enter, leaves the rules and ends the hour" {

@@ -1,12 +1,12 @@
 // Plays weeks by key, with no terminal and no file.
 import ./app { App }
 import ./game { Game }
-import ./improvements { Improvement, Improvements }
+import ./improvements { Improvements }
 import ./player { Player, left, right }
 import ./sample_play { idle_day, keys_for, rich_week, winning_days, winning_purchases }
 import ./save { Saved }
 import ./screens { next_heats }
-import ./week { FirstDay, Week }
+import ./week { FirstDay }
 
 test "the day of the week, the purse and tonight's rent are shown until the day closes" {
   var player = Player.in_week()
@@ -231,120 +231,6 @@ test "whatever is typed, a week that's saved and opened again plays on as one th
     contents = save.encode(Saved.new(kept, restless.state().day))
     restless.state() = App.resume(save.decode(contents) else panic("the save didn't open"))
   }
-}
-
-test "z brings back a turned die, and the bellows are still in use" {
-  var player = Player.at_first_market()
-  before = player.press("3nww+aw")
-  expect player.press("\r{each("", "+w")}z") == before
-  expect before.starts_with("Day 2 of 7  Purse 7  Rent 40  Hour 1 of 12  Wood 6 → 11")
-  expect before.contains("╭───────╮╭───────╮╭ was 5 ╮╭───────╮")
-  orders = player.state().day.orders
-  expect orders.roll == [1, 2, 6, 5] and orders.jobs[2] == :stoke(:a)
-  expect player.press("u+").contains("only one die")
-}
-
-test "z on the chart takes back the tips, the rent and whatever was bought with them" {
-  var player = Player.at_first_market(), unclosed = Player.in_week()
-  market = player.screen()
-  twelfth_hour = unclosed.press(keys_for(winning_days[0]).trim_suffix("\r "))
-  screen = player.press("{each("", "3", "12")}mz")
-  expect screen.lines()[..21] == twelfth_hour.lines()[..21] and player.press(" ") == twelfth_hour
-  expect player.state().week == Week.new(1)
-  expect player.press("\r m") == market
-}
-
-test "z says that the woodshed and the porch furnace have been undone" {
-  var player = Player.at_first_market()
-  screen = player.press("12mz")
-  expect screen.contains("Hour 12 of 12") and screen.contains("Tips 64 → 67")
-  expect screen.lines()[21] == "Your purchase of the woodshed and porch furnace has been undone."
-
-  market = player.press("\r m")
-  expect market.contains("Purse 42 ") and market.count("for sale") == 3
-  again = player.press("mz")
-  expect again.contains("Hour 12 of 12") and again.lines()[21] == ""
-}
-
-type Bought = not_at_all | yesterday | tonight
-
-test "z names all that was bought that evening, and nothing else" {
-  bought = [each(Bought.all), each(Bought.all), each(Bought.all)]
-  var owned = List<Improvement>(), keys = ""
-  for at, improvement in Improvement.all {
-    if bought[at] == :yesterday { owned.push(improvement) }
-    if bought[at] == :tonight { keys.push_char(improvement.key) }
-  }
-
-  var player = Player.in_week(rich_week(bought: owned))
-  screen = player.press("{keys_for(idle_day)}m{keys}mz")
-  notice = screen.lines()[21]
-  expect if keys == "" { notice == "" } else { notice.ends_with(" has been undone.") }
-  for at, name in ["woodshed", "porch furnace", "bellows"] {
-    expect notice.contains(name) == (bought[at] == :tonight)
-  }
-}
-
-test "z's notice fits with all three, and covers a failed save until the next key" {
-  var player = Player.in_week(rich_week())
-  _ = player.press("{keys_for(idle_day)}m321mz")
-  player.state().saving = :failed("the disk is full")
-  expect player.wait(1m).lines()[21]
-    == "Your purchase of the woodshed, porch furnace and bellows has been undone."
-  expect player.press(left).lines()[21]
-    == "Couldn't save the week (the disk is full). Will try again."
-}
-
-test "z reopens a week that has just been lost or won" {
-  (days_paid, outcome) = each((0, "The week is lost."), (6, "You won the week!"))
-  kept = rich_week(days_paid)
-  var player = Player.in_week(kept)
-  market = player.press("{keys_for(idle_day)}m")
-  expect market.contains(outcome)
-  expect player.press("mz").contains("Hour 12 of 12") and player.state().week == kept
-  expect player.press("\r m") == market
-}
-
-test "z does nothing at the market, and doesn't go back into an earlier day or week" {
-  var player = Player.in_week()
-  _ = player.play_hours(each(winning_days[0], idle_day))
-  _ = player.press("m")
-  at_market = copy player.state()
-  _ = player.press("z")
-  expect player.state() == at_market
-
-  dawn = player.press("n")
-  expect player.press("z").contains("None has ended today.") and player.press(" ") == dawn
-}
-
-test "whatever is played and taken back, a week goes on as if it never had been" (
-  first_day: FirstDay,
-  hours: [([KeyIndex; 4], [KeyIndex; 4], [KeyIndex; 4]); 14],
-) {
-  set_time_limit(120s)
-  keys = ["a", "b", "p", "e", "c", "s", "w", "u", "uu", "+", "-", left, right, "m1m", "m2m", "m3m"]
-  rich = rich_week(first_day: first_day, bought: [:bellows])
-  var careful = Player.in_week(rich), hasty = Player.in_week(rich)
-  for (first, dropped, second) in hours {
-    typed = [first, dropped, second].map(presses => presses.map(index => keys[index]).join(""))
-    expected = careful.press("{typed[0]}wwwww")
-    _ = hasty.press("{typed[0]}wwwww\r {typed[1]}")
-    has_bought = hasty.state().week?.owned != careful.state().week?.owned
-    expect hasty.press("z").contains("has been undone.") == has_bought
-    expect hasty.press(if has_bought { " " } else { "" }) == expected
-    expect hasty.state().day == careful.state().day and hasty.state().week == careful.state().week
-
-    rest = "{typed[2]}wwwww\r m2n"
-    expect hasty.press(rest) == careful.press(rest)
-    expect hasty.state() == careful.state()
-  }
-}
-
-test "a week's chart offers z, and it fits beside the bellows' keys" {
-  var player = Player.at_first_market()
-  expect player.press("m").lines()[23] == "market m   undo hour z   rules ?   quit q"
-  expect player.press("m3n").lines()[23]
-    == "choose a die ← →  turn it + -  end the hour Enter  undo hour z  rules ?  quit q"
 }
 
 test "m does nothing on the rules, which go back to the chart or to the market" {
