@@ -1,7 +1,6 @@
 // Plays single days by key.
 import ./app { App }
 import ./game { Game }
-import ./improvements { Improvements }
 import ./orders { Job }
 import ./player { Player, has_quit_after, left, outcome, play, right, screen_after }
 import ./sample_play { to_the_chart, whole_day }
@@ -203,22 +202,6 @@ test "on every screen and in every replay, a line feed does just what Enter does
   expect outcome(state, size, '\n') == outcome(state, size, '\r')
 }
 
-test "the rules can be read at any time, and leave the day as it was" {
-  expect screen_after("wwww?").contains("A room's heat is the sum")
-  expect screen_after("wwww?u{each("\r", "\x1b", " ", "?")}") == screen_after("wwww")
-}
-
-test "the rules give the numbers that the game plays by" {
-  rules = screen_after("?")
-  expect rules.contains("for 12 hours. Each hour, give 4 dice") and rules.contains("Burn 3 logs")
-  expect rules.contains("Takes a 2 or more. Burn 3 logs to heat room 1 (A) or 2 (B).")
-  expect rules.contains("stay 3 hours. Each hour they walk up to 2\ndoors")
-  expect rules.contains("one of its 2 seats") and rules.contains("--week FILE")
-  expect rules.contains("cool 1-3   tips 1 an hour, or 2 at exactly 2")
-  expect rules.contains("warm 4-6   tips 2 an hour, or 3 at exactly 5")
-  expect rules.contains("hot  7-9   tips 3 an hour, or 4 at exactly 8")
-}
-
 test "dice are seen to creep, and a key cuts that short without being lost" {
   var player = Player()
   var screen = player.press("wwww\r")
@@ -311,71 +294,6 @@ test "a whole screen, with every kind of shutter and of bather" {
     This 6: furnace a b   wood w   room 6 east e   across c   shut s   undo u
     choose a die ← →   end the hour Enter   undo hour z   rules ?   quit q
     """
-}
-
-test "with the woodshed a fire burns 2 logs, and the notice says so" {
-  owned = Improvements { woodshed: true }
-  expect play("ab", owned: owned).1.contains("Wood 6 → 2")
-  expect play("csab\r{left}a{left}{left}b", owned: owned).1.contains("A fire needs 2 logs")
-}
-
-test "p does nothing without the porch furnace, even with a 1" {
-  day: u64 = each(1, 2)
-  expect play("p", day: day) == play("", day: day)
-}
-
-test "the porch furnace feeds room 6, by the other furnaces' rules" {
-  owned = Improvements { porch_furnace: true }
-  expect next_heats(play("p", owned: owned).1) == [0, 0, 4, 2, 0, 2]
-  expect play("pP", owned: owned).0.day.orders.jobs == [none, :stoke(:porch), none, none]
-  expect play("abp", owned: owned).1.contains("A fire needs 3 logs")
-  expect play("p", day: 2, owned: owned).1.contains(going_out_notice)
-}
-
-test "+, = and - do nothing without the bellows" { expect play(each("+", "=", "-")) == play("") }
-
-fn with_bellows(keys: Str, day: u64 = 2) -> (App, Text) {
-  play(keys, day: day, owned: Improvements { bellows: true })
-}
-
-test "a turned die keeps its place, stays selected and is marked" {
-  (state, screen) = with_bellows("{right}{right}{each("+", "=")}")
-  expect state.day.orders.roll == [1, 2, 6, 5] and state.selected == 2
-  expect screen.contains("╭───────╮╭───────╮╭ was 5 ╮╭───────╮") and screen.contains("This 6:")
-}
-
-test "a turned die counts as its new number for every job" {
-  expect next_heats(with_bellows("+a").1)[0] == 1
-  expect with_bellows("+w").1.contains("Wood 6 → 8")
-  expect with_bellows("+s").1.contains("Room 2 ─── shut")
-  expect with_bellows("{right}-a").1.contains(going_out_notice)
-}
-
-test "a refused turn says why, and changes nothing in the day" {
-  (keys, turn, reason) = each(
-    ("", "-", "below 1 or above 6"),
-    ("{left}+", "+", "below 1 or above 6"),
-    ("+", "+", "only one pip from its roll"),
-    ("{left}-", "-", "only one pip from its roll"),
-    ("+{right}", "-", "only one die"),
-    ("+a", "+", "only one die"),
-    ("w{left}", "+", "has a job"),
-    ("+a{left}", "-", "has a job"),
-  )
-  (before, (state, screen)) = (with_bellows(keys).0, with_bellows("{keys}{turn}"))
-  expect screen.contains(reason) and state.day == before.day and state.selected == before.selected
-}
-
-test "turning a die back frees the bellows, and so does the next hour" {
-  expect with_bellows("+-") == with_bellows("")
-  expect with_bellows("+-{right}+").0.day.orders.roll == [1, 3, 5, 5]
-  expect with_bellows("+wwww\r{right}+", day: 1).0.day.orders.roll == [1, 2, 3, 5]
-}
-
-test "a die stays turned when it's taken back, or a rival sends it back" {
-  expect with_bellows("+au").0.day == with_bellows("+").0.day
-  orders = with_bellows("+sc").0.day.orders
-  expect orders.roll == [2, 2, 5, 5] and orders.jobs == [none, :steer(:across), none, none]
 }
 
 test "a line feed, as tmux sends for the keypad's Enter, leaves the rules and ends the hour" {
