@@ -1,6 +1,7 @@
 #!/usr/bin/env python3
 # Kills the built program, PROGRAM, in the middle of a week, and comes back to it. This tries the
-# real disk and package.stet's limits. The rest of saving is tested in src/saving.tests.
+# real disk and package.stet's limits. The rest of saving is tested in src/coming_back.tests and
+# src/week_file.tests.
 import fcntl, os, pty, re, select, struct, subprocess, tempfile, termios
 
 

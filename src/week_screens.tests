@@ -1,10 +1,7 @@
-// Plays weeks by key, with no terminal and no file.
-import ./app { App }
+// What a week adds to a day's heading and to its chart.
 import ./game { Game }
-import ./player { Player, right }
+import ./player { Player }
 import ./sample_play { idle_day, keys_for, rich_week, winning_days }
-import ./save { Saved }
-import ./week { FirstDay }
 
 test "the day of the week, the purse and tonight's rent are shown until the day closes" {
   var player = Player.in_week()
@@ -37,33 +34,4 @@ test "the heading fits with a full purse and a full woodpile" {
 
   // That leaves room for both of the tips to have three digits.
   expect player.state().day.orders.wood >= 100 and heading.char_count() <= 76
-}
-
-test "a failed save is shown during the replay, on the chart and in the market" {
-  var player = Player.in_week()
-  _ = player.press("{"wwww\r".repeat(12)}{each("", " ", " m")}")
-  player.state().saving = :failed("the disk is full")
-  expect player.screen().contains("Couldn't save the week (the disk is full). Will try again.")
-}
-
-type KeyIndex = Int where 0 <= it < 16
-
-test "whatever is typed, a week that's saved and opened again plays on as one that never was" (
-  first_day: FirstDay,
-  hours: [[KeyIndex; 5]; 16],
-) {
-  set_time_limit(120s)
-  keys = ["a", "b", "p", "e", "c", "s", "u", "+", "-", right, "m", "1", "2", "3", "n", "r"]
-  rich = rich_week(first_day: first_day)
-  var steady = Player.in_week(rich), restless = Player.in_week(rich)
-  for presses in hours {
-    typed = "{presses.map(index => keys[index]).join("")}wwww\r m23n"
-    expect restless.press(typed) == steady.press(typed)
-    expect restless.state().day == steady.state().day
-      and restless.state().week == steady.state().week
-
-    kept = restless.state().week else panic("the week was dropped")
-    contents = save.encode(Saved.new(kept, restless.state().day))
-    restless.state() = App.resume(save.decode(contents) else panic("the save didn't open"))
-  }
 }

@@ -1,5 +1,9 @@
+// The bytes of a save, with no file.
 import codec
+import ./game { Game }
 import ./sample_play { fetch_with_the_rest }
+import ./save { Saved, decode, encode }
+import ./week { Week }
 
 // The first day of a week, after this many hours of fetching wood.
 fn saved_after(hours: Int) -> Saved {
