@@ -3,7 +3,7 @@ import ./game { Game, differs_only_in_orders }
 import ./improvements { Improvement, Improvements }
 import ./orders {
   Job, Refusal, Slot, Turn, TurnRefusal, can_turn, differs_only_in_jobs, hand_size, is_assigned,
-  is_taken_back, is_turned, lacks_furnace, lacks_wood, min_fire_pips, stokes_with_a_one,
+  is_turned, is_unassigned, lacks_furnace, lacks_wood, min_fire_pips, stokes_with_a_one,
 }
 import ./save { Saved }
 import ./week { Week, can_buy, is_bought, is_in_step, is_settled }
@@ -23,7 +23,7 @@ type Position { day: Game, week: Week?, selected: Slot, assigned: List<Slot> }
   claim if @week is some(kept) { is_in_step(kept, @day) }
 
 // Where the player was just before they ended the last hour, or else why it can't be taken back.
-type LastHour = ended(Position) | none_today | none_since_resuming | taken_back
+type LastHour = ended(Position) | none_today | none_since_resuming | already_taken_back
 
 // Other modules can change the day only by the methods below, so their claims cover every key.
 pub type App {
@@ -182,9 +182,9 @@ fn App.select_idle_die(edit self) {
   }
 }
 
-// Takes back the selected die or, if that has no job, the one that was placed last.
-pub fn App.take_back(edit self) {
-  claim is_taken_back(old @day.orders, @day.orders, @selected)
+// Returns a die to the hand: the selected one or, if that has no job, the one that was placed last.
+pub fn App.unassign(edit self) {
+  claim is_unassigned(old @day.orders, @day.orders, @selected)
   claim differs_only_in_orders(old @day, @day)
 
   // If any die has a job then one comes back, and it's the selected one if that has a job.
@@ -196,7 +196,7 @@ pub fn App.take_back(edit self) {
     @selected = @assigned.last_where(slot => @day.orders.jobs[slot] is not none) else return
   }
 
-  @day.take_back(@selected)
+  @day.unassign(@selected)
 }
 
 // Turns the selected die with the bellows, or says why it can't. Without them it does nothing.
@@ -307,14 +307,14 @@ pub fn App.take_back_hour(edit self) {
 
       (@day, @week, @selected, @assigned) =
         (before.day, before.week, before.selected, before.assigned)
-      @last_hour = :taken_back
+      @last_hour = :already_taken_back
       @replay = none
       if @week is not none { @saving = :due }
     }
     :none_today => @notice.add("There's no hour to take back. None has ended today.")
     :none_since_resuming =>
       @notice.add("There's no hour to take back. None has ended since you started the program.")
-    :taken_back => @notice.add("You can go back only one hour. End this one first.")
+    :already_taken_back => @notice.add("You can go back only one hour. End this one first.")
   }
 }
 
@@ -330,7 +330,7 @@ fn undone_purchases_notice(before: Improvements, after: Improvements) -> Text {
 // This is only here to be proved. Ending an hour and taking it back leaves everything as it was,
 // apart from the replay, the save that's due and the hour to take back. Ending it again then gives
 // just what it did the first time.
-pub fn taking_back_leaves_no_trace(before: App) -> ProofOnly<Bool> {
+pub fn taking_back_an_hour_leaves_no_trace(before: App) -> ProofOnly<Bool> {
   require not before.day.is_over() and before.day.orders.is_complete()
   claim result
 
@@ -345,7 +345,7 @@ pub fn taking_back_leaves_no_trace(before: App) -> ProofOnly<Bool> {
       ..before,
       replay: none,
       saving: first_time.saving,
-      last_hour: :taken_back,
+      last_hour: :already_taken_back,
     }) and identical(state, first_time)
   )
 }

@@ -5,8 +5,8 @@ import ./bathers { Bather, Liking, Soak, choose_rooms, listed_tip, tips_due }
 import ./hypocaust { Die, Heats, Room, Shutters }
 import ./improvements { Improvements }
 import ./orders {
-  Job, Orders, Roll, Slot, Turn, can_turn, differs_only_in_jobs, is_assigned, is_refused,
-  is_taken_back, is_turned,
+  Job, Orders, Roll, Slot, Turn, can_turn, differs_only_in_jobs, is_assigned, is_refused, is_turned,
+  is_unassigned,
 }
 
 pub const hours_in_day = 12
@@ -135,11 +135,11 @@ pub fn Game.assign(edit self, slot: Slot, job: Job) {
   @orders.assign(slot, job)
 }
 
-pub fn Game.take_back(edit self, slot: Slot) {
-  claim is_taken_back(old @orders, @orders, slot)
+pub fn Game.unassign(edit self, slot: Slot) {
+  claim is_unassigned(old @orders, @orders, slot)
   claim differs_only_in_orders(old self, self)
 
-  @orders.take_back(slot)
+  @orders.unassign(slot)
 }
 
 pub fn Game.turn(edit self, slot: Slot, turn: Turn) {

@@ -13,7 +13,7 @@ test "the forecast follows each order, and the hour ends as it said" {
   expect day.forecast().heats == [9, 0, 0, 2, 0, 0]
   day.assign(1, :steer(:across))
   expect day.forecast().heats == [11, 0, 0, 0, 0, 0]
-  day.take_back(1)
+  day.unassign(1)
   expect day.forecast().heats == [9, 0, 0, 2, 0, 0]
 
   fetch_with_the_rest(edit day)

@@ -95,7 +95,7 @@ fn handle_hour_key(edit state: App, key: tui.Key) {
     :char('s') => state.assign(:steer(:shut))
     :char('+' | '=') => state.turn(:up)
     :char('-') => state.turn(:down)
-    :char('u') | :backspace => state.take_back()
+    :char('u') | :backspace => state.unassign()
     :char('z') => state.take_back_hour()
     :enter => state.end_hour()
     else => {}

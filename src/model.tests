@@ -146,7 +146,7 @@ test "a day, and each forecast in it, agrees with the model" (
           expect day == before
         }
       } else {
-        day.take_back(move.slot)
+        day.unassign(move.slot)
       }
 
       var ahead = copy model

@@ -150,14 +150,14 @@ fn Orders.is_in_the_way(self, other: Slot, pips: Pips, job: Job) -> Bool {
 }
 
 // Whether this die has lost its job, and nothing else has changed.
-pub spec fn is_taken_back(before: Orders, after: Orders, slot: Slot) -> Bool {
+pub spec fn is_unassigned(before: Orders, after: Orders, slot: Slot) -> Bool {
   differs_only_in_jobs(before, after) and every other in 0..hand_size {
     after.jobs[other] == if other == slot { none } else { before.jobs[other] }
   }
 }
 
-pub fn Orders.take_back(edit self, slot: Slot) {
-  claim is_taken_back(old self, self, slot)
+pub fn Orders.unassign(edit self, slot: Slot) {
+  claim is_unassigned(old self, self, slot)
 
   @jobs[slot] = none
 }

@@ -28,7 +28,7 @@ test "the last three logs follow a die to the other furnace, or pass to the die 
   orders.assign(0, :stoke(:b))
   orders.assign(1, :stoke(:b))
   expect orders.jobs == [none, :stoke(:b), none, none]
-  orders.take_back(1)
+  orders.unassign(1)
   expect orders.wood_left() == 3
 }
 
