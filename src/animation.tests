@@ -2,20 +2,20 @@
 import ./app { App }
 import ./player { Player, has_quit_after, screen_after }
 import ./sample_play { whole_day }
-import ./view { replay_tick }
+import ./view { animation_tick }
 
 type Ticks = Int where 0 <= it <= 30
 
 test "dice are seen to creep, and a key cuts that short without being lost" {
   var player = Player()
   var screen = player.press("wwww\r")
-  for _ in 0..6 { screen = player.wait(replay_tick) }
+  for _ in 0..6 { screen = player.wait(animation_tick) }
   expect screen.contains("Hour 1 of") and screen.contains("═▶│            5      │")
   expect player.press("w").contains("Hour 2 of")
   expect player.state().day.orders.jobs == [:fetch_wood, none, none, none]
 }
 
-test "a replay doesn't offer jobs for a die that has been spent" {
+test "an animation doesn't offer jobs for a die that has been spent" {
   var player = Player()
   screen = player.press("wwww\r")
 
@@ -33,7 +33,7 @@ test "however soon a key follows Enter, a die that the screen offers is the one 
   _ = player.press_and_wait("w")
   for ticks in pauses {
     var screen = player.press("www\r")
-    for _ in 0..ticks { screen = player.wait(replay_tick) }
+    for _ in 0..ticks { screen = player.wait(animation_tick) }
     _ = player.press_and_wait("w")
     if screen.contains("Hour {player.state().day.hour()} of") {
       expect screen.contains("This {player.state().day.orders.logs_fetched()}:")
@@ -49,14 +49,14 @@ test "a key that's pressed while the last dice creep doesn't lose the chart" {
   expect not has_quit_after("{whole_day()}q")
 }
 
-test "a day ends with its chart, whichever key is pressed at whatever point of the last replay" {
+test "a day ends with its chart, whichever key is pressed at whatever point of the last animation" {
   var finished = App.new(1)
   while not finished.day.is_over() {
     for _ in 0..4 { finished.assign(:fetch_wood) }
     finished.end_hour()
   }
 
-  finished.advance_replay(each(0, 50, 100))
+  finished.advance_animation(each(0, 50, 100))
   for byte in 0..128 {
     var player = Player(finished)
     screen = player.press_and_wait("{Char(u8(byte))}")

@@ -14,7 +14,7 @@ pub type Mode = playing | reading_rules | confirming_quit
 pub type Saving = due | done | failed(reason: Text)
 
 // The hour that has just ended, which is shown for a moment while its dice move.
-pub data Replay { before: Game, week: Week?, percent: Int = 0 }
+pub data Animation { before: Game, week: Week?, percent: Int = 0 }
 
 // Where the player stands in an hour. Going back to one also undoes a closing and any purchases
 // after it, since it has the week's accounts.
@@ -40,7 +40,7 @@ pub type App {
   pub readonly assigned: List<Slot> = [],
   // Why the last key was refused, or which purchases it undid.
   pub readonly notice: Text = "",
-  pub readonly replay: Replay? = none,
+  pub readonly animation: Animation? = none,
   last_hour: LastHour = :none_today,
 }
   claim every slot in 0..hand_size { @day.orders.jobs[slot] is none or @assigned.has(slot) }
@@ -102,24 +102,24 @@ pub fn App.has_progress_to_lose(self) -> Bool {
 }
 
 // Whether the day has ended, but its last dice are still seen to move.
-pub fn App.is_closing(self) -> Bool { @day.is_over() and @replay is not none }
+pub fn App.is_in_last_animation(self) -> Bool { @day.is_over() and @animation is not none }
 
-// Any key does this first, so the player never has to wait for a replay.
+// Any key does this first, so the player never has to wait for an animation.
 pub fn App.dismiss(edit self) {
   @notice.clear()
-  @replay = none
+  @animation = none
 }
 
-// A replay waits while the terminal is too small, and would hide the question once that grew.
+// An animation waits while the terminal is too small, and would hide the question once that grew.
 pub fn App.ask_before_quitting(edit self) {
   @dismiss()
   @mode = :confirming_quit
 }
 
-pub fn App.advance_replay(edit self, percent: Int) {
-  edit replay = @replay else return
-  replay.percent += percent
-  if replay.percent > 100 { @replay = none }
+pub fn App.advance_animation(edit self, percent: Int) {
+  edit animation = @animation else return
+  animation.percent += percent
+  if animation.percent > 100 { @animation = none }
 }
 
 // The selection wraps around at the ends of the hand.
@@ -271,7 +271,7 @@ pub fn App.end_hour(edit self) {
   }
 
   @last_hour = :ended(@position())
-  @replay = Replay { before: @day, week: @week }
+  @animation = Animation { before: @day, week: @week }
   @day.end_hour()
   if edit @week is some(kept) {
     if @day.is_over() { kept.close_day(@day.tips()) }
@@ -308,7 +308,7 @@ pub fn App.take_back_hour(edit self) {
       (@day, @week, @selected, @assigned) =
         (before.day, before.week, before.selected, before.assigned)
       @last_hour = :already_taken_back
-      @replay = none
+      @animation = none
       if @week is not none { @saving = :due }
     }
     :none_today => @notice.add("There's no hour to take back. None has ended today.")
@@ -328,8 +328,8 @@ fn undone_purchases_notice(before: Improvements, after: Improvements) -> Text {
 }
 
 // This is only here to be proved. Ending an hour and taking it back leaves everything as it was,
-// apart from the replay, the save that's due and the hour to take back. Ending it again then gives
-// just what it did the first time.
+// apart from the animation, the save that's due and the hour to take back. Ending it again then
+// gives just what it did the first time.
 pub fn taking_back_an_hour_leaves_no_trace(before: App) -> ProofOnly<Bool> {
   require not before.day.is_over() and before.day.orders.is_complete()
   claim result
@@ -343,7 +343,7 @@ pub fn taking_back_an_hour_leaves_no_trace(before: App) -> ProofOnly<Bool> {
   proof_only(
     identical(restored, App {
       ..before,
-      replay: none,
+      animation: none,
       saving: first_time.saving,
       last_hour: :already_taken_back,
     }) and identical(state, first_time)

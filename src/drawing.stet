@@ -49,10 +49,10 @@ fn page_for(state: App) -> Frame {
     draw_title(edit page)
     rules_page.draw(edit page, state.week)
     paint.labeled(edit page, 0, page_rows - 1, [("to the furnaces", "Enter"), ("quit", "q")])
-  } else if state.replay is some(replay) {
-    day = replay.before
-    draw_hour(edit page, day, replay.week, selected: none)
-    floor_plan.draw_creeping(edit page, day.dice_in_play(), day.shutters(), replay.percent)
+  } else if state.animation is some(animation) {
+    day = animation.before
+    draw_hour(edit page, day, animation.week, selected: none)
+    floor_plan.draw_creeping(edit page, day.dice_in_play(), day.shutters(), animation.percent)
     paint.labeled(edit page, 0, page_rows - 1, [("skip", "any key")])
   } else if state.is_at_market and state.week is some(kept) {
     draw_market(edit page, kept)

@@ -271,7 +271,7 @@ test "whatever is typed, the screen shows the game as it stands" (
   for presses in hours {
     check_screen_after(edit player, presses.map(press => press.keys).join(""))
 
-    // The dice that are left fetch wood, and the arrow skips the replay.
+    // The dice that are left fetch wood, and the arrow skips the animation.
     while not player.state().day.orders.is_complete() { player.state().assign(:fetch_wood) }
     check_screen_after(edit player, "\r{Press.right.keys}")
   }
@@ -285,7 +285,7 @@ test "a scalding room is shown as it is, and stretches the chart's scale" {
   var player = Player(App.new(9))
   for keys in ["wscw"] + List.filled(4, "wwab") + List.filled(7, "wwww") {
     check_screen_after(edit player, keys)
-    check_screen_after(edit player, "\r ")  // The space only skips the replay.
+    check_screen_after(edit player, "\r ")  // The space only skips the animation.
   }
 
   expect player.state().day.is_over() and player.state().day.chart[4][0] == 21

@@ -8,8 +8,8 @@ import ./window { Window }
 
 // Returns false for an event that's left to the terminal, such as Ctrl-C or Ctrl-Z.
 pub fn handle(edit window: Window, event: tui.Event, is_page_shown: Bool) -> Bool {
-  // A key that skips the day's last replay mustn't also leave the chart before that's been seen.
-  is_chart_unseen = is_page_shown and window.state.is_closing()
+  // A key that skips the day's last animation mustn't also leave the chart before it's been seen.
+  is_chart_unseen = is_page_shown and window.state.is_in_last_animation()
   if is_page_shown { window.state.dismiss() }
 
   key = key_meant(event) else return false

@@ -89,14 +89,14 @@ test "a 1 is offered every job but the furnaces" {
 
 // The chart.
 
-test "the chart stays until r replays the day or n begins another" {
+test "the chart stays until r plays the day again or n begins another" {
   expect screen_after("{whole_day()}wwww\r") == screen_after(whole_day())
   expect screen_after("{to_the_chart()}r") == screen_after("")
   next = play("{to_the_chart()}n").0
   expect next.day_number != 1 and next.day.hour() == 1
 }
 
-test "n deals the day that it names, and r then replays that one" {
+test "n deals the day that it names, and r then plays that one again" {
   var player = Player()
   _ = player.press_and_wait("{to_the_chart()}n")
   number = player.state().day_number
@@ -148,7 +148,7 @@ test "a line feed, as tmux sends for the keypad's Enter, leaves the rules and en
   expect play("{to_the_chart()}{enter}") == play(to_the_chart())
 }
 
-test "on every screen and in every replay, a line feed does just what Enter does" {
+test "on every screen and in every animation, a line feed does just what Enter does" {
   day_so_far = each("", "wwww\r", whole_day().trim_suffix("\r"), whole_day())
   size = each((80, 24), (30, 6))
   state = Player.resized_after(

@@ -6,7 +6,7 @@ import extra/tui { Frame }
 import ./app { App }
 import ./improvements { Improvements }
 import ./sample_play { keys_for, winning_days }
-import ./view { replay_tick }
+import ./view { animation_tick }
 import ./week { Week }
 import ./window { Window }
 
@@ -45,7 +45,7 @@ pub fn Player.page_after(edit self, keys: Str) -> Frame {
   @session.render((edit provider) => with ui.View = edit provider { view.show(edit @window) })
 }
 
-// Types the keys, and returns the screen without waiting for a replay.
+// Types the keys, and returns the screen without waiting for an animation.
 pub fn Player.press(edit self, keys: Str) -> Text { @page_after(keys).text() }
 pub fn Player.screen(edit self) -> Text { @press("") }
 
@@ -63,11 +63,11 @@ pub fn Player.wait(edit self, time: Duration) -> Text {
 // Types the keys, and waits for the dice to come to rest. They never would in a small terminal.
 pub fn Player.press_and_wait(edit self, keys: Str) -> Text {
   var screen = @press(keys)
-  while @state().replay is not none { screen = @wait(replay_tick) }
+  while @state().animation is not none { screen = @wait(animation_tick) }
   screen
 }
 
-// Plays the hours, such as "wwab ww+aw", and skips the last replay.
+// Plays the hours, such as "wwab ww+aw", and skips the last animation.
 pub fn Player.play_hours(edit self, hours: Str) -> Text { @press(keys_for(hours)) }
 
 // Returns the state and the screen after these keys are typed on a fresh day.

@@ -139,7 +139,7 @@ test "while saving fails, q asks in every hour and on every screen, and staying 
   player.state().saving = :failed("the disk is full")
   player.resize(each((80, 24), (30, 6)))
 
-  // Asking skips a replay and leaves the rules.
+  // Asking skips an animation and leaves the rules.
   var before = copy player.state()
   before.dismiss()
   before.mode = :playing

@@ -21,13 +21,13 @@ pub const winning_purchases: [Str; 7] = ["3", "12", "", "", "", "", ""]
 // On day 1 this earns 3 coins, and loses.
 pub const idle_day = "wwww wwww wwww wwww wwww wwww wwww wwww wwww wwww wwww wwww"
 
-// Each hour ends with Enter, and a space skips the last replay.
+// Each hour ends with Enter, and a space skips the last animation.
 pub fn keys_for(hours: Str) -> Text { "{hours.replace(" ", "\r")}\r " }
 
 // Keys that play out any day, and light both furnaces when there's the wood for it.
 pub fn whole_day() -> Text { "{left}a{left}{left}bwwww\r".repeat(12) }
 
-// The space skips the last replay, so that the next key is the chart's.
+// The space skips the last animation, so that the next key is the chart's.
 pub fn to_the_chart() -> Text { "{whole_day()} " }
 
 pub fn fetch_with_the_rest(edit day: Game) {

@@ -14,11 +14,11 @@ type KeyIndex = Int where 0 <= it < 16
 
 // In a single day.
 
-test "z takes back the hour, during its replay or after it, and it can be played another way" {
+test "z takes back the hour, during its animation or after it, and it can be played another way" {
   var player = Player()
   before = player.press("wwww")
   _ = player.press("\r")
-  player.state().advance_replay(each(0, 50, 101))
+  player.state().advance_animation(each(0, 50, 101))
   expect player.press("z") == before
   expect before.contains("Hour 1 of 12   Wood 6 → 22   Tips 0 → 2") and before.contains("This 5:")
   expect heats_labeled(before, "now") == [5, 3, 0, 0, 0, 0]

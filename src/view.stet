@@ -5,8 +5,8 @@ import ./keyboard
 import ./paint { page_columns, page_rows }
 import ./window { Window }
 
-pub const replay_tick = 30ms
-const replay_percent_per_tick = 5
+pub const animation_tick = 30ms
+const animation_percent_per_tick = 5
 
 // This runs again after every key or timer, so change the state only inside a handler.
 pub fn show(edit window: Window) {
@@ -19,8 +19,8 @@ pub fn show(edit window: Window) {
     })
 
     if not is_page_shown { return drawing.show_in_small_terminal(window.state) }
-    if window.state.replay is not none and ui.every("replay", replay_tick) {
-      window.state.advance_replay(replay_percent_per_tick)
+    if window.state.animation is not none and ui.every("animation", animation_tick) {
+      window.state.advance_animation(animation_percent_per_tick)
     }
 
     drawing.show_page(window.state, columns, rows)

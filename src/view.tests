@@ -53,7 +53,7 @@ test "whatever is typed, the sums on the screen add up and its forecast comes tr
       if bather.is_bathing(player.state().day.hour()) { expect screen.count(bather.name) == 2 }
     }
 
-    // The arrow skips the replay.
+    // The arrow skips the animation.
     expect rows_labeled(player.press_and_wait("\r{right}"), "now") == forecast
   }
 }

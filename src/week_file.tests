@@ -108,7 +108,7 @@ test "a failed save is shown until the next one works, and play goes on" with sc
   })
 }
 
-test "a failed save is shown during the replay, on the chart and in the market" {
+test "a failed save is shown during the animation, on the chart and in the market" {
   var player = Player.in_week()
   _ = player.press("{"wwww\r".repeat(12)}{each("", " ", " m")}")
   player.state().saving = :failed("the disk is full")

@@ -9,14 +9,14 @@ test "the day of the week, the purse and tonight's rent are shown until the day 
   expect player.screen().lines()[0]
     == "Day 1 of 7  Purse 0  Rent 25  Hour 1 of 12  Wood 6 → 6  Tips 0 → 2"
 
-  last_replay = player.press(keys_for(winning_days[0]).trim_suffix(" "))
-  expect last_replay.starts_with("Day 1 of 7  Purse 0  Rent 25  Hour 12 of 12")
+  last_animation = player.press(keys_for(winning_days[0]).trim_suffix(" "))
+  expect last_animation.starts_with("Day 1 of 7  Purse 0  Rent 25  Hour 12 of 12")
   chart = player.press(" ")
   expect chart.contains("67 coins in tips")
     and chart.contains("Day 1 of 7   Purse 42   Rent paid 25")
 }
 
-test "a week's chart can't be replayed, skipped or paid twice" {
+test "a week's chart can't be played again, skipped or paid twice" {
   var player = Player.in_week()
   chart = player.play_hours(winning_days[0])
   expect player.press(each("r", "n", "1", "wwww\r")) == chart
