@@ -2,11 +2,11 @@
 import ./game { Game, differs_only_in_orders }
 import ./improvements { Improvement, Improvements }
 import ./orders {
-  Job, Refusal, Slot, Turn, TurnRefusal, can_turn, differs_only_in_jobs, hand_size, is_assigned,
+  Job, JobRefusal, Slot, Turn, TurnRefusal, can_turn, differs_only_in_jobs, hand_size, is_assigned,
   is_turned, is_unassigned, lacks_furnace, lacks_wood, min_fire_pips, stokes_with_a_one,
 }
 import ./save { Saved }
-import ./week { Week, can_buy, is_bought, is_in_step, is_settled }
+import ./week { PurchaseRefusal, Week, can_buy, is_bought, is_in_step, is_settled }
 
 pub type Mode = playing | reading_rules | confirming_quit
 
@@ -154,14 +154,14 @@ pub fn App.assign(edit self, job: Job) {
   }
 
   @day.assign(@selected, job) catch refusal {
-    return @notice.add(notice_for(refusal, @day.orders.owned))
+    return @notice.add(job_notice(refusal, @day.orders.owned))
   }
 
   @assigned.push(@selected)
   @select_idle_die()
 }
 
-fn notice_for(refusal: Refusal, owned: Improvements) -> Text {
+fn job_notice(refusal: JobRefusal, owned: Improvements) -> Text {
   match refusal {
     :not_owned => ""
     :would_go_out =>
@@ -369,7 +369,7 @@ pub fn App.buy(edit self, improvement: Improvement) {
   @saving = :due
 }
 
-fn purchase_notice(refusal: week.Refusal, improvement: Improvement, purse: Int) -> Text {
+fn purchase_notice(refusal: PurchaseRefusal, improvement: Improvement, purse: Int) -> Text {
   name = improvement.title.lower_ascii()
   match refusal {
     :market_closed => "The market has nothing to sell now."

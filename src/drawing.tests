@@ -212,7 +212,7 @@ fn check_chart(screen: Screen, day: Game) {
   }
 }
 
-fn check_ledger(screen: Screen, day: Game) {
+fn check_tip_list(screen: Screen, day: Game) {
   for at, bather in day.bathers {
     felt = bather.soaks.map(soak => "{soak.heat}").join(" ")
     expect squeezed(screen.text_at(47, 3 + at, 33))
@@ -236,7 +236,7 @@ fn check_screen_after(edit player: Player, keys: Str) {
   if state.day.is_over() {
     expect screen.text_at(27, 0, 53) == "The baths close on day {state.day_number}"
     check_chart(screen, state.day)
-    return check_ledger(screen, state.day)
+    return check_tip_list(screen, state.day)
   }
 
   check_header(screen, state.day)

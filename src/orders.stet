@@ -43,7 +43,7 @@ pub type Orders {
 
 pub Orders is Bytes
 
-pub type Refusal = not_owned | would_go_out | not_enough_wood
+pub type JobRefusal = not_owned | would_go_out | not_enough_wood
 
 pub table Turn | step: Int {
   up           | 1
@@ -128,8 +128,8 @@ pub fn Orders.assign(edit self, slot: Slot, job: Job) {
 
   claim differs_only_in_jobs(old self, self)
 
-  if job is :stoke(furnace) and not @owned.has_furnace(furnace) { fail Refusal.not_owned }
-  if job is :stoke(_) and not can_stoke(@roll[slot]) { fail Refusal.would_go_out }
+  if job is :stoke(furnace) and not @owned.has_furnace(furnace) { fail JobRefusal.not_owned }
+  if job is :stoke(_) and not can_stoke(@roll[slot]) { fail JobRefusal.would_go_out }
 
   var jobs = @jobs
   for other in 0..hand_size {
@@ -137,7 +137,7 @@ pub fn Orders.assign(edit self, slot: Slot, job: Job) {
   }
 
   jobs[slot] = job
-  if logs_burned(jobs, @owned) > @wood { fail Refusal.not_enough_wood }
+  if logs_burned(jobs, @owned) > @wood { fail JobRefusal.not_enough_wood }
   @jobs = jobs
 }
 

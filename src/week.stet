@@ -47,7 +47,7 @@ pub type Week {
 
 pub Week is Bytes
 
-pub type Refusal = market_closed | already_owned | not_enough_coins
+pub type PurchaseRefusal = market_closed | already_owned | not_enough_coins
 
 // The rents as README.md has them.
 pub spec fn listed_rent(weekday: Int) -> Int { 10 + 15 * weekday }
@@ -131,9 +131,9 @@ pub fn Week.buy(edit self, improvement: Improvement) {
   claim succeeds == can_buy(old self, improvement)
   claim if succeeds { is_bought(old self, self, improvement) } else { identical(self, old self) }
 
-  if not @is_between_days() { fail Refusal.market_closed }
-  if @owned.has(improvement) { fail Refusal.already_owned }
-  if @purse < improvement.price { fail Refusal.not_enough_coins }
+  if not @is_between_days() { fail PurchaseRefusal.market_closed }
+  if @owned.has(improvement) { fail PurchaseRefusal.already_owned }
+  if @purse < improvement.price { fail PurchaseRefusal.not_enough_coins }
 
   @purse -= improvement.price
   @ledger[@today - 1].spent += improvement.price
