@@ -6,7 +6,7 @@ import ./orders {
   is_turned, is_unassigned, lacks_furnace, lacks_wood, min_fire_pips, stokes_with_a_one,
 }
 import ./save { Saved }
-import ./week { PurchaseRefusal, Week, can_buy, is_bought, is_in_step, is_settled }
+import ./week { PurchaseRefusal, Week, can_buy, is_bought, is_in_step, is_next_morning, is_settled }
 
 pub type Mode = playing | reading_rules | confirming_quit
 
@@ -20,7 +20,7 @@ pub data Animation { before: Game, week: Week?, percent: Int = 0 }
 // after it, since it has the week's accounts.
 type Position { day: Game, week: Week?, selected: Slot, assigned: List<Slot> }
   claim every slot in 0..hand_size { @day.orders.jobs[slot] is none or @assigned.has(slot) }
-  claim if @week is some(kept) { is_in_step(kept, @day) }
+  claim if @week is some(week) { is_in_step(week, @day) }
 
 // Where the player was just before they ended the last hour, or else why it can't be taken back.
 type LastHour = ended(Position) | none_today | none_since_resuming | already_taken_back
@@ -44,7 +44,7 @@ pub type App {
   last_hour: LastHour = :none_today,
 }
   claim every slot in 0..hand_size { @day.orders.jobs[slot] is none or @assigned.has(slot) }
-  claim if @week is some(kept) { is_in_step(kept, @day) }
+  claim if @week is some(week) { is_in_step(week, @day) }
 
   // What can be taken back is one hour ago, on this day of this week.
   claim if @last_hour is :ended(before) {
@@ -72,11 +72,11 @@ pub fn App.new(day_number: u64, owned: Improvements = Improvements {}) -> App {
   App { day_number, day: Game.new(day_number, owned) }
 }
 
-pub fn App.at_dawn(take kept: Week) -> App {
-  proved require not kept.is_evening()
-  claim result.week == kept and identical(result.day, Game.new(kept.day_number(), kept.owned))
+pub fn App.at_dawn(take week: Week) -> App {
+  proved require not week.is_evening()
+  claim result.week == week and identical(result.day, Game.new(week.day_number(), week.owned))
 
-  App { ..App.new(kept.day_number(), kept.owned), week: kept }
+  App { ..App.new(week.day_number(), week.owned), week }
 }
 
 pub fn App.resume(saved: Saved) -> App {
@@ -273,8 +273,8 @@ pub fn App.end_hour(edit self) {
   @last_hour = :ended(@position())
   @animation = Animation { before: @day, week: @week }
   @day.end_hour()
-  if edit @week is some(kept) {
-    if @day.is_over() { kept.close_day(@day.tips()) }
+  if edit @week is some(week) {
+    if @day.is_over() { week.close_day(@day.tips()) }
     @saving = :due
   }
 
@@ -301,8 +301,8 @@ pub fn App.take_back_hour(edit self) {
 
   match @last_hour {
     :ended(before) => {
-      if @week is some(kept) and before.week is some(earlier) {
-        @notice.add(undone_purchases_notice(earlier.owned, kept.owned))
+      if @week is some(week) and before.week is some(earlier) {
+        @notice.add(undone_purchases_notice(earlier.owned, week.owned))
       }
 
       (@day, @week, @selected, @assigned) =
@@ -361,9 +361,9 @@ pub fn App.buy(edit self, improvement: Improvement) {
     }
   }
 
-  edit kept = @week else return
-  kept.buy(improvement) catch refusal {
-    return @notice.add(purchase_notice(refusal, improvement, kept.purse))
+  edit week = @week else return
+  week.buy(improvement) catch refusal {
+    return @notice.add(purchase_notice(refusal, improvement, week.purse))
   }
 
   @saving = :due
@@ -388,15 +388,15 @@ pub fn App.begin_next_day(edit self) {
       and if before.is_over() {
         after == Week.new(after.first_day) and after.first_day != before.first_day
       } else {
-        week.is_next_morning(before, after)
+        is_next_morning(before, after)
       }
   } else {
     identical(self, old self)
   }
 
-  var kept = @week else return
-  if not kept.is_evening() { return }
-  if kept.is_over() { kept = Week.new(any_day_but(kept.first_day)) } else { kept.begin_next_day() }
-  self = App.at_dawn(kept)
+  var week = @week else return
+  if not week.is_evening() { return }
+  if week.is_over() { week = Week.new(any_day_but(week.first_day)) } else { week.begin_next_day() }
+  self = App.at_dawn(week)
   @saving = :due
 }

@@ -24,8 +24,8 @@ test "whatever is typed, a week that's saved and opened again plays on as one th
     expect restless.state().day == steady.state().day
       and restless.state().week == steady.state().week
 
-    kept = restless.state().week else panic("the week was dropped")
-    contents = save.encode(Saved.new(kept, restless.state().day))
+    week = restless.state().week else panic("the week was dropped")
+    contents = save.encode(Saved.new(week, restless.state().day))
     restless.state() = App.resume(save.decode(contents) else panic("the save didn't open"))
   }
 }

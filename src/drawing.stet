@@ -54,8 +54,8 @@ fn page_for(state: App) -> Frame {
     draw_hour(edit page, day, animation.week, selected: none)
     floor_plan.draw_creeping(edit page, day.dice_in_play(), day.shutters(), animation.percent)
     paint.labeled(edit page, 0, page_rows - 1, [("skip", "any key")])
-  } else if state.is_at_market and state.week is some(kept) {
-    draw_market(edit page, kept)
+  } else if state.is_at_market and state.week is some(week) {
+    draw_market(edit page, week)
   } else if state.day.is_over() {
     draw_evening(edit page, state)
   } else {
@@ -90,8 +90,8 @@ fn draw_evening(edit page: Frame, state: App) {
   draw_title(edit page)
   paint.labeled(edit page, 27, 0, [("The baths close on day", "{state.day_number}")])
   evening.draw(edit page, state.day)
-  if state.week is some(kept) {
-    paint.labeled(edit page, 0, page_rows - 2, week_status(kept))
+  if state.week is some(week) {
+    paint.labeled(edit page, 0, page_rows - 2, week_status(week))
     return paint.labeled(edit page, 0, page_rows - 1, [
       ("market", "m"),
       ("undo hour", "z"),
@@ -108,32 +108,32 @@ fn draw_evening(edit page: Frame, state: App) {
   ])
 }
 
-fn draw_market(edit page: Frame, kept: Week) {
+fn draw_market(edit page: Frame, week: Week) {
   draw_title(edit page)
   page.put(27, 0, "The market", paint.bold)
-  market.draw(edit page, kept)
-  paint.labeled(edit page, 0, page_rows - 2, week_status(kept))
+  market.draw(edit page, week)
+  paint.labeled(edit page, 0, page_rows - 2, week_status(week))
   paint.labeled(edit page, 0, page_rows - 1, [
-    (if kept.is_over() { "a new week" } else { "the next day" }, "n"),
+    (if week.is_over() { "a new week" } else { "the next day" }, "n"),
     ("back to the chart", "m"),
     ("rules", "?"),
     ("quit", "q"),
   ])
 }
 
-fn week_status(kept: Week) -> List<(Text, Text)> {
-  rent = if kept.is_lost() {
+fn week_status(week: Week) -> List<(Text, Text)> {
+  rent = if week.is_lost() {
     "Rent unpaid"
-  } else if kept.is_evening() {
+  } else if week.is_evening() {
     "Rent paid"
   } else {
     "Rent"
   }
 
   [
-    ("Day", "{kept.today} of {days_in_week}"),
-    ("Purse", "{kept.purse}"),
-    (rent, "{kept.rent_due()}"),
+    ("Day", "{week.today} of {days_in_week}"),
+    ("Purse", "{week.purse}"),
+    (rent, "{week.rent_due()}"),
   ]
 }
 
@@ -143,8 +143,8 @@ fn draw_hour(edit page: Frame, day: Game, its_week: Week?, selected: Slot?) {
     ("Wood", "{day.orders.wood} → {day.orders.wood_left()}"),
     ("Tips", "{day.tips()} → {day.tips() + day.forecast_tips()}"),
   ]
-  if its_week is some(kept) {
-    paint.labeled(edit page, 0, 0, week_status(kept) + status, gap: 2)
+  if its_week is some(week) {
+    paint.labeled(edit page, 0, 0, week_status(week) + status, gap: 2)
   } else {
     draw_title(edit page)
     paint.labeled(edit page, 27, 0, status)

@@ -8,22 +8,22 @@ const top = 2
 const column_width = 8
 const below_ledger = top + days_in_week + 2
 
-pub fn draw(edit page: Frame, kept: Week) {
-  draw_ledger(edit page, kept)
-  if kept.is_over() { return draw_outcome(edit page, kept) }
+pub fn draw(edit page: Frame, week: Week) {
+  draw_ledger(edit page, week)
+  if week.is_over() { return draw_outcome(edit page, week) }
 
-  to_come = rents[kept.today..].map(rent => "{rent}").join(", ")
+  to_come = rents[week.today..].map(rent => "{rent}").join(", ")
   paint.labeled(edit page, 0, below_ledger, [("Rents to come", to_come)])
   for index, improvement in Improvement.all {
-    draw_offer(edit page, below_ledger + 2 + index * 2, improvement, kept.owned.has(improvement))
+    draw_offer(edit page, below_ledger + 2 + index * 2, improvement, week.owned.has(improvement))
   }
 }
 
-fn draw_ledger(edit page: Frame, kept: Week) {
+fn draw_ledger(edit page: Frame, week: Week) {
   draw_ledger_line(edit page, top, ["Day", "Tips", "Rent", "Spent", "Purse"], faint)
 
   var purse = 0
-  for index, entry in kept.ledger {
+  for index, entry in week.ledger {
     purse += entry.tips - entry.rent - entry.spent
     numbers: [Int; 5] = [index + 1, entry.tips, entry.rent, entry.spent, purse]
     draw_ledger_line(edit page, top + 1 + index, numbers.map(number => "{number}"), plain)
@@ -47,9 +47,9 @@ fn draw_offer(edit page: Frame, row: Int, improvement: Improvement, is_owned: Bo
   page.put(38, row, improvement.effect, plain)
 }
 
-fn draw_outcome(edit page: Frame, kept: Week) {
-  if kept.is_lost() {
-    shortfall = (kept.rent_due() - kept.purse).with_noun("coin", "coins")
+fn draw_outcome(edit page: Frame, week: Week) {
+  if week.is_lost() {
+    shortfall = (week.rent_due() - week.purse).with_noun("coin", "coins")
     page.put(
       0,
       below_ledger,
@@ -57,7 +57,7 @@ fn draw_outcome(edit page: Frame, kept: Week) {
       paint.warning,
     )
   } else {
-    score = kept.purse.with_noun("coin", "coins")
+    score = week.purse.with_noun("coin", "coins")
     page.put(0, below_ledger, "You won the week! Your score is {score}.", paint.gold)
   }
 }

@@ -8,12 +8,12 @@ import ./paint { bold, faint, plain }
 import ./week { Week, days_in_week, rents }
 
 // A week's page closes up the day's rules, to make room for its own.
-pub fn draw(edit page: Frame, its_week: Week?) {
-  gap = if its_week is none { 1 } else { 0 }
-  var row = draw_jobs(edit page, 2, gap, its_week?.owned else Improvements {})
+pub fn draw(edit page: Frame, week: Week?) {
+  gap = if week is none { 1 } else { 0 }
+  var row = draw_jobs(edit page, 2, gap, week?.owned else Improvements {})
   row = draw_heat(edit page, row + 1, gap)
   row = draw_bathers(edit page, row + gap, gap)
-  if its_week is none {
+  if week is none {
     page.put(
       0,
       row + 1,

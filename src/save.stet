@@ -12,11 +12,11 @@ Saved is Bytes { is_saved = true }
 
 const checksum_size = 4
 
-pub fn Saved.new(take kept: Week, take day: Game) -> Saved {
-  proved require is_in_step(kept, day)
+pub fn Saved.new(take week: Week, take day: Game) -> Saved {
+  proved require is_in_step(week, day)
   require day.orders.jobs == [none; 4]  // A week is saved only between hours.
 
-  Saved { week: kept, day }
+  Saved { week, day }
 }
 
 pub fn encode(saved: Saved) -> List<u8> {

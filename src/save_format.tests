@@ -7,14 +7,14 @@ import ./week { Week }
 
 // The first day of a week, after this many hours of fetching wood.
 fn saved_after(hours: Int) -> Saved {
-  var kept = Week.new(1), day = Game.new(1)
+  var week = Week.new(1), day = Game.new(1)
   for _ in 0..hours {
     fetch_with_the_rest(edit day)
     day.end_hour()
   }
 
-  if day.is_over() { kept.close_day(day.tips()) }
-  Saved.new(kept, day)
+  if day.is_over() { week.close_day(day.tips()) }
+  Saved.new(week, day)
 }
 
 test "a week reads back as it was saved, in every hour" {

@@ -162,11 +162,11 @@ test "z's notice fits with all three, and covers a failed save until the next ke
 
 test "z reopens a week that has just been lost or won" {
   (days_paid, outcome) = each((0, "The week is lost."), (6, "You won the week!"))
-  kept = rich_week(days_paid)
-  var player = Player.in_week(kept)
+  week = rich_week(days_paid)
+  var player = Player.in_week(week)
   market = player.press("{keys_for(idle_day)}m")
   expect market.contains(outcome)
-  expect player.press("mz").contains("Hour 12 of 12") and player.state().week == kept
+  expect player.press("mz").contains("Hour 12 of 12") and player.state().week == week
   expect player.press("\r m") == market
 }
 

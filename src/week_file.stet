@@ -36,9 +36,9 @@ pub fn open(path: Path, first_day: u64?) -> (App, WeekFile) {
 fn could_be_a_week(stat: io.Stat) -> Bool { stat.kind == :file and stat.size <= max_file_bytes }
 
 fn begin(path: Path, first_day: u64) -> (App, WeekFile) {
-  kept = Week.new(FirstDay.of(first_day) else fail Refusal.day_too_large)
-  state = App.at_dawn(kept)
-  contents = save.encode(Saved.new(kept, state.day))
+  week = Week.new(FirstDay.of(first_day) else fail Refusal.day_too_large)
+  state = App.at_dawn(week)
+  contents = save.encode(Saved.new(week, state.day))
   io.save_new(path, contents)
   (state, WeekFile { path, own_contents: [contents] })
 }
@@ -55,8 +55,8 @@ pub fn WeekFile.save(edit self, edit state: App) {
   claim if state.saving == :done { io.update returned _ } else { state.saving is :failed(_) }
   claim state.week == old state.week and identical(state.day, old state.day)
 
-  kept = state.week else panic("only a week is saved")
-  @write(save.encode(Saved.new(kept, state.day.at_start_of_hour()))) catch e {
+  week = state.week else panic("only a week is saved")
+  @write(save.encode(Saved.new(week, state.day.at_start_of_hour()))) catch e {
     state.saving = :failed(if e.reason == :changed { "its file has changed" } else { "{e.reason}" })
     return
   }
