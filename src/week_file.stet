@@ -69,30 +69,38 @@ pub fn WeekFile.save(edit self, edit state: App) {
 fn WeekFile.write(edit self, contents: List<u8>) {
   claim never uses files except [files.read, io.update]
 
-  var has_begun = false
+  // Unless the file passes this check, nothing is written.
+  var has_passed_check = false
   io.update(@path, max_file_bytes, wait_for_turn, found => {
     claim succeeds == (found is not some(held) or @own_contents.has(held))
     claim if succeeds { result == contents }
 
-    has_begun = found is not some(held) or @own_contents.has(held)
-    if not has_begun { fail io.error(@path, :changed) }
+    has_passed_check = found is not some(held) or @own_contents.has(held)
+    if not has_passed_check { fail io.error(@path, :changed) }
     contents
   }) catch e {
     // A save can fail after it has replaced the file, as when the folder can't be synced.
-    if has_begun { @own_contents.push_unique(contents) }
-    @look_again()
+    if has_passed_check { @own_contents.push_unique(contents) }
+
+    // Someone else's file is the reason to give, whatever else went wrong. A folder, a pipe or a
+    // huge file fails with another reason, before it gets to the check.
+    if @look_again() == :someone_elses { fail io.error(@path, :changed) }
     fail e
   }
 
   @own_contents = [contents]
 }
 
-// Finds out what a failed save left in the file, and fails with :changed if that's someone else's.
-// If the file is away or can't be read, there's nothing to learn.
-fn WeekFile.look_again(edit self) {
-  stat = (io.stat(@path) catch _ { return }) else return
-  if not could_be_a_week(stat) { fail io.error(@path, :changed) }
-  found = io.read(@path, max_file_bytes) catch _ { return }
-  if not @own_contents.has(found) { fail io.error(@path, :changed) }
+// It's unknown if the file is away or can't be read.
+type Finding = own | someone_elses | unknown
+
+// Finds out whose contents a failed save left in the file. If they're this window's, it forgets any
+// others that might have been there.
+fn WeekFile.look_again(edit self) -> Finding {
+  stat = (io.stat(@path) catch _ { return :unknown }) else return :unknown
+  if not could_be_a_week(stat) { return :someone_elses }
+  found = io.read(@path, max_file_bytes) catch _ { return :unknown }
+  if not @own_contents.has(found) { return :someone_elses }
   @own_contents = [found]
+  :own
 }
