@@ -8,6 +8,7 @@ import ./orders {
 import ./save { Saved }
 import ./week { PurchaseRefusal, Week, can_buy, is_bought, is_in_step, is_next_morning, is_settled }
 
+// What covers the game, if anything. Beneath it is an hour, the chart or the market.
 pub type Mode = playing | reading_rules | confirming_quit
 
 // Whether a week has changed and is to be saved, or else how its latest save went.
@@ -33,7 +34,8 @@ pub type App {
   pub readonly week: Week? = none,
   pub saving: Saving = :done,
   pub mode: Mode = :playing,
-  // Whether a week's evening shows the market in place of the chart.
+  // Whether a week's evening shows the market in place of the chart. This isn't a Mode, because the
+  // rules and q's question can each cover the market, and have to go back to it.
   pub is_at_market: Bool = false,
   pub readonly selected: Slot = 0,
   // The dice that were given jobs this hour, with the latest last.

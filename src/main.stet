@@ -54,7 +54,9 @@ fn run_on_screen(edit window: Window) -> ui.Ending {
   ending
 }
 
-// A week's N is refused in the same way when it's too large even to be read as a number.
+// A week's N is refused in the same way when it's too large even to be read as a number. This
+// reads the arguments again because the parser's error leaves out the value, is the same for a
+// negative N, and doesn't say whether --week was given.
 fn is_huge_first_day(refusal: cli.Error) -> Bool {
   arguments = Env.args()
   position = refusal.position else return false
