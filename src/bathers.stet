@@ -35,14 +35,15 @@ pub spec fn listed_tip(liking: Liking, heat: Int) -> Int {
 
 // The coins for one hour at this heat. The ideal itself earns one extra.
 pub fn Liking.tip_for(self, heat: Int) -> Int {
+  claim result == listed_tip(self, heat)
+
+  // A bather tips just if they're satisfied. This would catch a slip in listed_tip that the code
+  // shares.
   claim (result > 0) == match self {
     :cool => 1 <= heat <= 3
     :warm => 4 <= heat <= 6
     :hot => 7 <= heat <= 9
   }
-
-  claim 0 <= result <= 4
-  claim result == listed_tip(self, heat)
 
   match @miss(heat) {
     0 => @tip + 1

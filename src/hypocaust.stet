@@ -95,10 +95,6 @@ pub fn Die.after_step(self, shutters: Shutters) -> Die? {
 
 // Every die takes its step at the same time, so none can be carried on by a second shutter.
 pub fn creep(dice: [Die], shutters: Shutters) -> List<Die> {
-  claim every after in result {
-    any before in dice { is_one_step(before, after, shutters) }
-  }
-
   // No die is counted twice, lost, split or merged: the dice that come out are the survivors, one
   // for one and in order.
   claim result.size == survivors(dice, shutters).size

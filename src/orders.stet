@@ -121,12 +121,14 @@ pub fn Orders.assign(edit self, slot: Slot, job: Job) {
   claim (fails :not_owned) == lacks_furnace(old self, job)
   claim (fails :would_go_out)
     == (stokes_with_a_one(old self, slot, job) and not lacks_furnace(old self, job))
+  claim differs_only_in_jobs(old self, self)
+
+  // Only a fire can be refused, and not one that has its furnace, a 2 or more and enough logs.
+  // These would catch a slip in is_refused or lacks_wood that the code shares.
   claim if job is not :stoke(_) { succeeds }
   claim if @roll[slot] >= 2 and logs_burned(old @jobs, @owned) + listed_logs(@owned) <= @wood {
     succeeds or lacks_furnace(old self, job)
   }
-
-  claim differs_only_in_jobs(old self, self)
 
   if job is :stoke(furnace) and not @owned.has_furnace(furnace) { fail JobRefusal.not_owned }
   if job is :stoke(_) and not can_stoke(@roll[slot]) { fail JobRefusal.would_go_out }
