@@ -27,17 +27,19 @@
 - Bathers choose afresh each hour, so an earlier one may take a later one's seat.
 - The entrance is one door from rooms 5 and 6, so a newcomer can't reach room 1 or 2.
 
-### The screen
+### The screen and the keys
 - Bathers are drawn, and floors are colored, as the forecast has them.
 - The chart's bars share one scale, which goes up to 9, or to the day's greatest heat if that's more.
 - The closing title changes at 30, 45, 60 and 75 coins. From a single day's chart, `r` plays the day again and `n` deals another.
+- On every screen, a capital letter does just what its small letter does, and a line feed, which tmux sends for the keypad's Enter, does just what Enter does.
 - Any key skips the animation at the end of an hour, and still does its usual job. After the last hour it only brings up the chart, though Ctrl-C still quits.
 - A terminal that's too small to show the game takes only `q`, the question's answers, and the terminal's own keys, such as Ctrl-C. The animation waits there too.
 
 ### `q` and `z`
 - `q` first tries a failed save again, even while its question is open. It then asks if saving still fails, or from the second hour until the day ends. Otherwise it quits, even in a first hour that `z` went back to, except that in the last hour's animation it only brings up the chart, if the terminal has room for that.
 - Asking skips the animation and leaves the rules. `y` quits, and `n` or Escape goes back to the game. Neither `y` nor Ctrl-C tries a save again. The question can be read whole down to 30 by 6, and stays open when the window shrinks or grows.
-- `z` is offered during play and on the chart, even when it would be refused, and it reopens a week that has just been won or lost. Afterwards, `u` takes dice back in the order that it would have before that Enter, and coming back finds that hour's dice as they were rolled, with no jobs and no turn.
+- `z` is offered during play and on the chart, where it reopens a week that has just been won or lost, and does nothing at the market. I can use it as often as I like, but it's refused until I've ended an hour since the day began, since my last `z` that worked, and since I started the program.
+- After `z`, the same die is selected, `u` takes dice back in the order that it would have before that Enter, and coming back finds that hour's dice as they were rolled, with no jobs and no turn.
 
 ### A week
 - The day of the week, the purse and tonight's rent take the title's place while I play. The closing chart still gives the day's number, and adds the rent and the purse.
@@ -48,6 +50,7 @@
 - A random week begins at a day number from 1 to 99,999, and `n` never deals the week that has just ended.
 
 ### A week's file
+- The program exits with status 1, and leaves FILE alone, if FILE can't be read or created or isn't a whole saved week, if `--day` is given with an existing FILE, or if N is too large for seven days.
 - A new week's FILE is made before the screen opens, and stays even if there turns out to be no terminal.
 - Coming back writes nothing, so a FILE that can be read but not written opens, and its first save fails.
 - A save that has been damaged or edited is refused if its checksum no longer matches. One whose checksum was worked out again may open.

@@ -35,6 +35,35 @@ test "a whole screen, with every kind of shutter and of bather" {
     """
 }
 
+test "the first hour ends with the screen that README.md shows" {
+  expect screen_after("wwab\r").trim_end() == """
+    DICE UNDER THE BATHHOUSE   Hour 2 of 12   Wood 7 → 7   Tips 2 → 4
+             ╭─ Room 1 ──────────╮  ╭─ Room 3 ──────────╮  ╭─ Room 5 ──────────╮
+    Furnace  │                   │  │☺ Livia            │  │                   │
+    ╭─ A ─╮  ├┬┬┬┬┬┬┬┬┬┬┬┬┬┬┬┬┬┬┬┤  ├≈≈≈≈≈≈ cool ≈≈≈≈≈≈≈┤  ├≈≈≈≈≈≈ cool ≈≈≈≈≈≈≈┤
+    │     │═▶│now   3           3│═▶│now   4           4│═▶│now               0│═▶≈
+    │     │  │next              0│  │next  2           2│  │next  3           3│
+    ╰─────╯  ╰───────────────────╯  ╰───────────────────╯  ╰───────────────────╯
+                    ╨     ╥                ╨     ╥                ╨     ╥  ◀ way in
+             ╭─ Room 2 ──────────╮  ╭─ Room 4 ──────────╮  ╭─ Room 6 ──────────╮
+    Furnace  │                   │  │☹ Marcus           │  │                   │
+    ╭─ B ─╮  ├┬┬┬┬┬┬┬┬┬┬┬┬┬┬┬┬┬┬┬┤  ├≈≈≈≈≈≈ cool ≈≈≈≈≈≈≈┤  ├≈≈≈≈≈≈ cool ≈≈≈≈≈≈≈┤
+    │     │═▶│now   4           4│═▶│now   2           2│═▶│now               0│═▶≈
+    │     │  │next              0│  │next  3           3│  │next  1           1│
+    ╰─────╯  ╰───────────────────╯  ╰───────────────────╯  ╰───────────────────╯
+    ╭───────╮╭───────╮╭───────╮╭───────╮  Bather  likes     stay  room   heat  tip
+    │       ││       ││ ●     ││ ●   ● │  Marcus  warm 4-6  2/3   3 → 4    3   brr
+    │   ●   ││   ●   ││   ●   ││   ●   │  Livia   cool 1-3  1/3  in → 3    2   ●●
+    │       ││       ││     ● ││ ●   ● │  Titus   hot  7-9  comes in hour 3
+    ╰── ▲ ──╯╰───────╯╰───────╯╰───────╯  Julia   hot  7-9  comes in hour 4
+                                          Octavia warm 4-6  comes in hour 5
+                                          Felix   cool 1-3  comes in hour 5
+
+    This 1: wood w   room 1 east e   across c   shut s   undo u
+    choose a die ← →   end the hour Enter   undo hour z   rules ?   quit q
+    """
+}
+
 test "whatever is typed, the sums on the screen add up and its forecast comes true" (
   number: u64,
   hours: [[KeyIndex; 6]; 11],
