@@ -8,7 +8,7 @@ import ./paint { bold, faint, plain }
 const top = 2
 const chart_left = 7
 const bar_width = 3
-const tip_list_left = 47
+const tips_column = 47
 
 // A bar is two rows tall, and a row is filled in eighths.
 const bar_levels = 16
@@ -25,14 +25,14 @@ table verdict(tips: Int) -> (Str, Str) {
 
 pub fn draw(edit page: Frame, day: Game) {
   draw_chart(edit page, day)
-  page.put(tip_list_left, top, "Bather  likes     felt       tips", faint)
+  page.put(tips_column, top, "Bather  likes     felt       tips", faint)
   for index, bather in day.bathers { draw_tip_line(edit page, top + 1 + index, bather) }
 
   row = top + day.bathers.size + 2
   (title, remark) = verdict(day.tips())
-  page.put(tip_list_left, row, "{day.tips().with_noun("coin", "coins")} in tips", paint.gold)
-  page.put(tip_list_left, row + 2, title, paint.fire)
-  page.put(tip_list_left, row + 3, remark, plain)
+  page.put(tips_column, row, "{day.tips().with_noun("coin", "coins")} in tips", paint.gold)
+  page.put(tips_column, row + 2, title, paint.fire)
+  page.put(tips_column, row + 3, remark, plain)
 }
 
 fn draw_chart(edit page: Frame, day: Game) {
@@ -63,23 +63,13 @@ fn draw_room_chart(edit page: Frame, day: Game, room: Room, peak: Int) {
 }
 
 fn draw_tip_line(edit page: Frame, row: Int, bather: Bather) {
-  page.put(tip_list_left, row, bather.name, plain)
-  page.put(
-    tip_list_left + 8,
-    row,
-    paint.range_text(bather.liking),
-    paint.liking_style(bather.liking),
-  )
+  page.put(tips_column, row, bather.name, plain)
+  page.put(tips_column + 8, row, paint.range_text(bather.liking), paint.liking_style(bather.liking))
   for index, soak in bather.soaks {
     style = if bather.liking.tip_for(soak.heat) > 0 { paint.heat_style(soak.heat) } else { faint }
-    page.put(tip_list_left + 17 + index * 3, row, "{soak.heat}".pad_start(2), style)
+    page.put(tips_column + 17 + index * 3, row, "{soak.heat}".pad_start(2), style)
   }
 
   tips = bather.tips()
-  page.put(
-    tip_list_left + 31,
-    row,
-    "{tips}".pad_start(2),
-    if tips > 0 { paint.gold } else { faint },
-  )
+  page.put(tips_column + 31, row, "{tips}".pad_start(2), if tips > 0 { paint.gold } else { faint })
 }
