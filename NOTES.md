@@ -22,7 +22,7 @@
 
 ### A day
 - A day begins with 6 logs, every shutter open to the east, and a 5 under room 1 and a 3 under room 2. Wood that's left at its end is worth nothing.
-- A furnace's notice for a 1 says that it would go out before it reached a room, even if wood is short too. The line that offers jobs doesn't offer a 1 the furnaces.
+- A die whose job is refused stays selected. A furnace's notice for a 1 says that it would go out before it reached a room, even if wood is short too. The line that offers jobs doesn't offer a 1 the furnaces.
 - There are four bathers of each liking. They come in hours 1 to 10, with two in hours 5 and 7. The first never likes it hot.
 - Bathers choose afresh each hour, so an earlier one may take a later one's seat.
 - The entrance is one door from rooms 5 and 6, so a newcomer can't reach room 1 or 2.
